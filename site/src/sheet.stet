@@ -1,0 +1,142 @@
+// The player's three grids of ticks and crosses.
+import json { Json }
+import ./wiring { Cord, Leg, Panel, Socket, Wiring, sockets }
+
+pub type Sign = tick | cross
+pub Sign is Json
+
+// A tick says that a cord is there, and a cross says that it isn't.
+pub data Mark { cord: Cord, sign: Sign }
+pub Mark is Json
+
+pub fn Mark.is_true_of(self, wiring: Wiring) -> Bool { wiring.has(@cord) == (@sign == :tick) }
+
+pub const all_cords: List<Cord> = Panel.all.flat_map(
+  panel => sockets.flat_map(input => sockets.map(output => Cord { panel, input, output }))
+)
+
+type Grids = [[[Sign?; 6]; 6]; 3]
+
+fn sign_in(grids: Grids, cord: Cord) -> Sign? {
+  grids[Int(cord.panel)][cord.input - 1][cord.output - 1]
+}
+
+pub type Sheet { grids: Grids }
+  // No socket ever holds two cords.
+  claim every a: Cord, b: Cord {
+    if sign_in(@grids, a) == :tick and sign_in(@grids, b) == :tick { not a.clashes_with(b) }
+  }
+
+pub fn Sheet.blank() -> Sheet {
+  claim every cord: Cord { result.sign_at(cord) is none }
+
+  Sheet { grids: [[[none; 6]; 6]; 3] }
+}
+
+pub fn Sheet.sign_at(self, cord: Cord) -> Sign? { sign_in(@grids, cord) }
+
+pub fn Sheet.is_ticked(self, cord: Cord) -> Bool { @sign_at(cord) == :tick }
+
+pub fn Sheet.has(self, mark: Mark) -> Bool { @sign_at(mark.cord) == mark.sign }
+
+pub fn Sheet.marks(self) -> List<Mark> {
+  all_cords.filter_map(cord => @sign_at(cord).map(sign => Mark { cord, sign }))
+}
+
+// Every mark on the sheet is right about this wiring.
+pub spec fn Sheet.is_true_of(self, wiring: Wiring) -> Bool {
+  every cord: Cord {
+    if @sign_at(cord) is some(sign) { wiring.has(cord) == (sign == :tick) }
+  }
+}
+
+// Where the ticked cord that begins at `from` comes out, if there is one.
+pub fn Sheet.follow(self, leg: Leg, from: Socket) -> Socket? {
+  claim every to: Socket { @is_ticked(leg.cord(from, to)) == (result == to) }
+
+  for to in 1..=6 {
+    if @is_ticked(leg.cord(from, to)) { return to }
+  }
+
+  none
+}
+
+// The mark that rules a cord out: its own cross, or a tick on a cord that needs one of its sockets.
+pub fn Sheet.obstacle(self, cord: Cord) -> Mark? {
+  claim if result is some(mark) {
+    @has(mark)
+      and if mark.sign == :cross { mark.cord == cord } else { mark.cord.clashes_with(cord) }
+  }
+
+  claim if result is none {
+    @sign_at(cord) != :cross and every other: Cord {
+      if @is_ticked(other) { not other.clashes_with(cord) }
+    }
+  }
+
+  if @sign_at(cord) is some(sign) {
+    return if sign == :cross { Mark { cord, sign } } else { none }
+  }
+
+  forward = Leg { panel: cord.panel }
+  if @follow(forward, cord.input) is some(output) {
+    return Mark { cord: Cord { ..cord, output }, sign: :tick }
+  }
+
+  input = try @follow(forward.reversed(), cord.output)
+  Mark { cord: Cord { ..cord, input }, sign: :tick }
+}
+
+// Nothing on the sheet rules this cord out.
+pub fn Sheet.allows(self, cord: Cord) -> Bool { @obstacle(cord) is none }
+
+// The sheet says as much already. A tick stands for the crosses in its row and column.
+pub fn Sheet.knows(self, mark: Mark) -> Bool {
+  if mark.sign == :tick { @is_ticked(mark.cord) } else { not @allows(mark.cord) }
+}
+
+pub fn Sheet.erase(edit self, cord: Cord) {
+  claim every other: Cord {
+    @sign_at(other) == if other == cord { none } else { old @sign_at(other) }
+  }
+
+  @grids[Int(cord.panel)][cord.input - 1][cord.output - 1] = none
+}
+
+// Writes over whatever the cell held. A tick unplugs the cords that were in its two sockets.
+pub fn Sheet.write(edit self, mark: Mark) {
+  claim @has(mark)
+  claim every other: Cord {
+    if other != mark.cord {
+      is_unplugged = mark.sign == :tick and old @is_ticked(other) and other.clashes_with(mark.cord)
+      @sign_at(other) == if is_unplugged { none } else { old @sign_at(other) }
+    }
+  }
+
+  cord = mark.cord
+  if mark.sign == :tick {
+    forward = Leg { panel: cord.panel }
+    if @follow(forward, cord.input) is some(output) { @erase(Cord { ..cord, output }) }
+    if @follow(forward.reversed(), cord.output) is some(input) { @erase(Cord { ..cord, input }) }
+  }
+
+  @grids[Int(cord.panel)][cord.input - 1][cord.output - 1] = mark.sign
+}
+
+pub fn Sheet.of(marks: [Mark]) -> Sheet {
+  var sheet = Sheet.blank()
+  for mark in marks { sheet.write(mark) }
+  sheet
+}
+
+// How many of a panel's six cords are ticked.
+pub fn Sheet.cord_count(self, panel: Panel) -> Int {
+  sockets.count(input => @follow(Leg { panel }, input) is not none)
+}
+
+// Every input of every panel has its cord.
+pub fn Sheet.is_full(self) -> Bool {
+  claim result == every panel: Panel, input: Socket { @follow(Leg { panel }, input) is not none }
+
+  Panel.all.all(panel => sockets.all(input => @follow(Leg { panel }, input) is not none))
+}
