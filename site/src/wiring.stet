@@ -114,3 +114,11 @@ pub fn Wiring.place_call(self, line: Socket, legs: [Leg]) -> Call {
 pub fn Wiring.fits(self, call: Call) -> Bool {
   @socket_after(call.line, call.legs, call.legs.size) == call.rings
 }
+
+// The cord that really carries a call along one of its legs.
+pub spec fn Wiring.cord_on(self, call: Call, index: Size) -> Cord {
+  require index < call.legs.size
+
+  from = @socket_after(call.line, call.legs, index)
+  call.legs[index].cord(from, @exit(call.legs[index], from))
+}

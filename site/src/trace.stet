@@ -1,0 +1,73 @@
+// Follows a call along the ticked cords: onward from its line, and back from whoever it rang.
+import ./sheet { Sheet }
+import ./wiring { Call, Cord, Socket, Wiring }
+
+// A leg that has been traced. `index` is its place in the call.
+pub data Hop { index: Size, from: Socket, to: Socket, cord: Cord }
+
+// The legs in `start..end` are the gap, which the call enters at `from` and has to leave at `to`.
+// If the trace gets right through, the gap is empty and `from` is who it rings.
+pub data Trace { hops: List<Hop>, start: Size, from: Socket, end: Size, to: Socket }
+  where start <= end
+
+pub fn Trace.gap(self) -> Size { @end - @start }
+
+pub fn Trace.is_connected(self) -> Bool { @gap() == 0 and @from == @to }
+
+// The trace uses only ticked cords, and if those are right, the real call goes where it does.
+pub spec fn Trace.is_faithful(self, sheet: Sheet, call: Call) -> Bool {
+  @end <= call.legs.size and @hops.all(hop => sheet.is_ticked(hop.cord)) and every wiring: Wiring {
+    if @hops.all(hop => wiring.has(hop.cord)) {
+      wiring.socket_after(call.line, call.legs, @start) == @from
+        and if wiring.fits(call) { wiring.socket_after(call.line, call.legs, @end) == @to }
+    }
+  }
+}
+
+// On a sheet without mistakes, every cord that the call uses outside the gap is ticked.
+pub spec fn Trace.is_known_outside_gap(self, sheet: Sheet, call: Call) -> Bool {
+  every wiring: Wiring {
+    if sheet.is_true_of(wiring) and wiring.fits(call) {
+      every index in 0..call.legs.size {
+        @start <= index < @end or sheet.is_ticked(wiring.cord_on(call, index))
+      }
+    }
+  }
+}
+
+pub fn trace(sheet: Sheet, call: Call) -> Trace {
+  claim result.is_faithful(sheet, call) and result.is_known_outside_gap(sheet, call)
+
+  // It goes as far as the known cords allow, from both ends.
+  claim if result.gap() == 0 { result.start == call.legs.size and result.to == call.rings }
+  claim if result.gap() >= 1 { sheet.follow(call.legs[result.start], result.from) is none }
+  claim if result.gap() >= 2 {
+    sheet.follow(call.legs[result.end - 1].reversed(), result.to) is none
+  }
+
+  var traced = Trace { hops: [], start: 0, from: call.line, end: call.legs.size, to: call.rings }
+  while traced.gap() > 0 {
+    invariant traced.end == call.legs.size and traced.to == call.rings
+    invariant traced.is_faithful(sheet, call) and traced.is_known_outside_gap(sheet, call)
+
+    (index, from) = (traced.start, traced.from)
+    to = sheet.follow(call.legs[index], from) else break
+    traced.hops.push(Hop { index, from, to, cord: call.legs[index].cord(from, to) })
+    (traced.start, traced.from) = (index + 1, to)
+  }
+
+  // The leg where the first trace stopped stays in the gap, so the two never pass each other.
+  spec ahead = traced
+  while traced.gap() > 1 {
+    invariant traced.start == ahead.start and traced.from == ahead.from
+    invariant if traced.gap() == 0 { traced == ahead }
+    invariant traced.is_faithful(sheet, call) and traced.is_known_outside_gap(sheet, call)
+
+    (index, to) = (traced.end - 1, traced.to)
+    from = sheet.follow(call.legs[index].reversed(), to) else break
+    traced.hops.push(Hop { index, from, to, cord: call.legs[index].cord(from, to) })
+    (traced.end, traced.to) = (index, from)
+  }
+
+  traced
+}
