@@ -1,6 +1,6 @@
 // Follows a call along the ticked cords: onward from its line, and back from whoever it rang.
 import ./sheet { Sheet }
-import ./wiring { Call, Cord, Socket, Wiring }
+import ./wiring { Call, Cord, Leg, Socket, Wiring, sockets }
 
 // A leg that has been traced. `index` is its place in the call.
 pub data Hop { index: Size, from: Socket, to: Socket, cord: Cord }
@@ -70,4 +70,29 @@ pub fn trace(sheet: Sheet, call: Call) -> Trace {
   }
 
   traced
+}
+
+// A gap of two legs. The call has to pass from one to the other at some middle socket.
+pub data Span { from: Socket, first: Leg, second: Leg, to: Socket }
+
+pub fn Trace.span(self, call: Call) -> Span {
+  require @gap() == 2 and @end <= call.legs.size
+
+  Span { from: @from, first: call.legs[@start], second: call.legs[@start + 1], to: @to }
+}
+
+pub fn Span.cord_into(self, middle: Socket) -> Cord { @first.cord(@from, middle) }
+
+pub fn Span.cord_out_of(self, middle: Socket) -> Cord { @second.cord(middle, @to) }
+
+// The two cords can clash with each other when the call crosses the same panel twice running.
+pub fn Span.can_pass(self, sheet: Sheet, middle: Socket) -> Bool {
+  (into, out_of) = (@cord_into(middle), @cord_out_of(middle))
+  sheet.allows(into) and sheet.allows(out_of) and not into.clashes_with(out_of)
+}
+
+pub fn Span.middles(self, sheet: Sheet) -> List<Socket> {
+  claim every middle: Socket { result.has(middle) == @can_pass(sheet, middle) }
+
+  sockets.filter(middle => @can_pass(sheet, middle))
 }

@@ -37,6 +37,26 @@ pub fn Leg.cord(self, from: Socket, to: Socket) -> Cord {
   Cord { panel: @panel, input: from, output: to }
 }
 
+// One socket of one panel, as the place where a leg begins. It's a row of that panel's grid if the
+// leg goes forward, and a column if it goes backward.
+pub data Jack { leg: Leg, socket: Socket }
+
+pub fn Jack.cord_to(self, other_end: Socket) -> Cord { @leg.cord(@socket, other_end) }
+
+pub fn all_jacks() -> List<Jack> {
+  claim every jack: Jack { result.has(jack) }
+
+  var jacks = List<Jack>()
+  for panel in Panel.all {
+    for socket in sockets {
+      jacks.push(Jack { leg: Leg { panel }, socket })
+      jacks.push(Jack { leg: Leg { panel, is_backward: true }, socket })
+    }
+  }
+
+  jacks
+}
+
 // A test call in the notebook: where it began, the panels that it crossed, and whom it rang.
 pub data Call { line: Socket, legs: List<Leg>, rings: Socket } where 1 <= legs.size <= max_legs
 
