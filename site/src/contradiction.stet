@@ -38,9 +38,7 @@ pub fn marks_against_call(sheet: Sheet, call: Call) -> List<Mark>? {
 fn marks_against_span(sheet: Sheet, span: Span) -> List<Mark>? {
   claim if result is some(marks) {
     marks.all(mark => sheet.has(mark)) and every wiring: Wiring {
-      if wiring.exit(span.second, wiring.exit(span.first, span.from)) == span.to {
-        has_a_mistake(marks, wiring)
-      }
+      if span.is_true_of(wiring) { has_a_mistake(marks, wiring) }
     }
   }
 
@@ -49,9 +47,7 @@ fn marks_against_span(sheet: Sheet, span: Span) -> List<Mark>? {
     invariant marks.all(mark => sheet.has(mark))
     invariant every wiring: Wiring {
       passed = wiring.exit(span.first, span.from)
-      if passed < middle and wiring.exit(span.second, passed) == span.to {
-        has_a_mistake(marks, wiring)
-      }
+      if passed < middle and span.is_true_of(wiring) { has_a_mistake(marks, wiring) }
     }
 
     (into, out_of) = (span.cord_into(middle), span.cord_out_of(middle))
@@ -86,7 +82,7 @@ pub fn contradictions(sheet: Sheet, calls: [Call]) -> List<Contradiction> {
   // any wiring that fits the notebook.
   claim every found in result {
     found.marks.all(mark => sheet.has(mark)) and every wiring: Wiring {
-      if calls.all(call => wiring.fits(call)) { has_a_mistake(found.marks, wiring) }
+      if wiring.fits_all(calls) { has_a_mistake(found.marks, wiring) }
     }
   }
 

@@ -88,7 +88,13 @@ pub fn Sheet.obstacle(self, cord: Cord) -> Mark? {
 }
 
 // Nothing on the sheet rules this cord out.
-pub fn Sheet.allows(self, cord: Cord) -> Bool { @obstacle(cord) is none }
+pub fn Sheet.allows(self, cord: Cord) -> Bool {
+  claim every wiring: Wiring {
+    if @is_true_of(wiring) and wiring.has(cord) { result }
+  }
+
+  @obstacle(cord) is none
+}
 
 // The sheet says as much already. A tick stands for the crosses in its row and column.
 pub fn Sheet.knows(self, mark: Mark) -> Bool {

@@ -81,12 +81,23 @@ pub fn Trace.span(self, call: Call) -> Span {
   Span { from: @from, first: call.legs[@start], second: call.legs[@start + 1], to: @to }
 }
 
+pub spec fn Span.is_true_of(self, wiring: Wiring) -> Bool {
+  wiring.exit(@second, wiring.exit(@first, @from)) == @to
+}
+
 pub fn Span.cord_into(self, middle: Socket) -> Cord { @first.cord(@from, middle) }
 
 pub fn Span.cord_out_of(self, middle: Socket) -> Cord { @second.cord(middle, @to) }
 
 // The two cords can clash with each other when the call crosses the same panel twice running.
 pub fn Span.can_pass(self, sheet: Sheet, middle: Socket) -> Bool {
+  // A sheet without mistakes never shuts the way that the call really goes.
+  claim every wiring: Wiring {
+    if sheet.is_true_of(wiring) and @is_true_of(wiring) and wiring.exit(@first, @from) == middle {
+      result
+    }
+  }
+
   (into, out_of) = (@cord_into(middle), @cord_out_of(middle))
   sheet.allows(into) and sheet.allows(out_of) and not into.clashes_with(out_of)
 }

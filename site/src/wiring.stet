@@ -106,6 +106,13 @@ pub fn Wiring.has(self, cord: Cord) -> Bool {
   @outputs[Int(cord.panel)][cord.input - 1] == cord.output
 }
 
+// No two cords of a wiring share a socket.
+pub proof fn cords_never_clash(wiring: Wiring) {
+  claim every a: Cord, b: Cord {
+    if wiring.has(a) and wiring.has(b) { not a.clashes_with(b) }
+  }
+}
+
 // Where a call that enters a leg at `from` comes out.
 pub fn Wiring.exit(self, leg: Leg, from: Socket) -> Socket {
   // Each input connects to exactly one output, and each output to exactly one input.
@@ -134,6 +141,8 @@ pub fn Wiring.place_call(self, line: Socket, legs: [Leg]) -> Call {
 pub fn Wiring.fits(self, call: Call) -> Bool {
   @socket_after(call.line, call.legs, call.legs.size) == call.rings
 }
+
+pub fn Wiring.fits_all(self, calls: [Call]) -> Bool { calls.all(call => @fits(call)) }
 
 // The cord that really carries a call along one of its legs.
 pub spec fn Wiring.cord_on(self, call: Call, index: Size) -> Cord {

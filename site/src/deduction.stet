@@ -1,0 +1,128 @@
+// The steps that a player can take without guessing. Nothing here knows the hidden wiring.
+import ./sheet { Mark, Sheet }
+import ./trace { Span, trace }
+import ./wiring { Call, Cord, Jack, Socket, Wiring, all_jacks, socket_count, sockets }
+
+// The ways to reason, from the easiest to the hardest.
+pub type Technique =
+  | last_place  // A row or a column has one cell left.
+  | one_gap     // A call is traced except for one leg, which has to join its two ends.
+  | one_middle  // A call is traced except for two legs, and only one socket can join them.
+  | narrowing   // Several sockets could join the two legs, but the others can be crossed out.
+
+// What a step is drawn from. A call is named by its place in the notebook.
+pub type Source = call(index: Size) | jack(Jack)
+
+pub data Step { source: Source, technique: Technique, marks: List<Mark> }
+
+// The step adds something to the sheet.
+pub spec fn Step.is_news(self, sheet: Sheet) -> Bool {
+  any mark in @marks { not sheet.knows(mark) }
+}
+
+pub spec fn Step.is_true_of(self, wiring: Wiring) -> Bool {
+  every mark in @marks { mark.is_true_of(wiring) }
+}
+
+fn step_from_jack(sheet: Sheet, jack: Jack) -> Step? {
+  claim if result is some(step) {
+    step.is_news(sheet) and every wiring: Wiring {
+      if sheet.is_true_of(wiring) { step.is_true_of(wiring) }
+    }
+  }
+
+  prove every wiring: Wiring {
+    if sheet.is_true_of(wiring) {
+      sheet.allows(jack.cord_to(wiring.exit(jack.leg, jack.socket)))
+    }
+  }
+
+  other_end = try only_socket(socket => sheet.allows(jack.cord_to(socket)))
+  cord = jack.cord_to(other_end)
+  if sheet.is_ticked(cord) { return none }
+  Step { source: :jack(jack), technique: :last_place, marks: [Mark { cord, sign: :tick }] }
+}
+
+pub fn step_from_call(sheet: Sheet, call: Call, index: Size) -> Step? {
+  claim if result is some(step) {
+    step.is_news(sheet) and every wiring: Wiring {
+      if sheet.is_true_of(wiring) and wiring.fits(call) { step.is_true_of(wiring) }
+    }
+  }
+
+  traced = trace(sheet, call)
+  match traced.gap() {
+    1 => {
+      cord = call.legs[traced.start].cord(traced.from, traced.to)
+      Step { source: :call(index), technique: :one_gap, marks: [Mark { cord, sign: :tick }] }
+    }
+    2 => step_from_span(sheet, traced.span(call), :call(index))
+    else => none
+  }
+}
+
+fn step_from_span(sheet: Sheet, span: Span, source: Source) -> Step? {
+  claim if result is some(step) {
+    (step.is_news(sheet) or sheet.follow(span.first, span.from) is not none)
+      and every wiring: Wiring {
+        if sheet.is_true_of(wiring) and span.is_true_of(wiring) { step.is_true_of(wiring) }
+      }
+  }
+
+  if only_socket(socket => span.can_pass(sheet, socket)) is some(middle) {
+    marks: List<Mark> = [
+      Mark { cord: span.cord_into(middle), sign: :tick },
+      Mark { cord: span.cord_out_of(middle), sign: :tick },
+    ]
+    return Step { source, technique: :one_middle, marks }
+  }
+
+  marks = dead_ends(sheet, span).map(cord => Mark { cord, sign: :cross })
+  if marks.is_empty() { return none }
+  Step { source, technique: :narrowing, marks }
+}
+
+// The cords that are still allowed, but touch a middle socket that the call can't pass through.
+fn dead_ends(sheet: Sheet, span: Span) -> List<Cord> {
+  claim every cord in result {
+    sheet.allows(cord) and every wiring: Wiring {
+      if sheet.is_true_of(wiring) and span.is_true_of(wiring) { not wiring.has(cord) }
+    }
+  }
+
+  var cords = List<Cord>()
+  for middle in 1..=socket_count {
+    if span.can_pass(sheet, middle) { continue }
+    (into, out_of) = (span.cord_into(middle), span.cord_out_of(middle))
+    if sheet.allows(into) and not cords.has(into) { cords.push(into) }
+    if sheet.allows(out_of) and not cords.has(out_of) { cords.push(out_of) }
+  }
+
+  cords
+}
+
+// The socket that passes a test, if just one does.
+fn only_socket(passes: pure fn(Socket) -> Bool) -> Socket? {
+  first = try sockets.first_where(passes)
+  if sockets.any(other => other != first and passes(other)) { none } else { first }
+}
+
+// The easiest step that can be taken. Among equals, it's the one from the earliest call.
+pub fn next_step(sheet: Sheet, calls: [Call]) -> Step? {
+  claim if result is some(step) {
+    step.is_news(sheet) and every wiring: Wiring {
+      if sheet.is_true_of(wiring) and wiring.fits_all(calls) { step.is_true_of(wiring) }
+    }
+  }
+
+  var steps = all_jacks().filter_map(jack => step_from_jack(sheet, jack))
+  for index, call in calls {
+    if step_from_call(sheet, call, index) is some(step) { steps.push(step) }
+  }
+
+  steps.min_by(step => Int(step.technique))
+}
+
+pub fn Step.write_on(self, edit sheet: Sheet) {
+  for mark in @marks { sheet.write(mark) }
+}
