@@ -1,5 +1,9 @@
 // The steps that a player can take without guessing. Nothing here knows the hidden wiring.
 import ./sheet { Mark, Sheet }
+import ./stuck {
+  gap_decides, only_the_gap_matters, is_ahead_of, is_call_used_up, is_jack_used_up, is_span_used_up,
+  is_stuck,
+}
 import ./trace { Span, trace }
 import ./wiring { Call, Cord, Jack, Socket, Wiring, all_jacks, socket_count, sockets }
 
@@ -15,19 +19,57 @@ pub type Source = call(index: Size) | jack(Jack)
 
 pub data Step { source: Source, technique: Technique, marks: List<Mark> }
 
-// The step adds something to the sheet.
-pub spec fn Step.is_news(self, sheet: Sheet) -> Bool {
-  any mark in @marks { not sheet.knows(mark) }
+pub fn Step.write_on(self, edit sheet: Sheet) {
+  for mark in @marks { sheet.write(mark) }
 }
 
-pub spec fn Step.is_true_of(self, wiring: Wiring) -> Bool {
-  every mark in @marks { mark.is_true_of(wiring) }
+// This is what each search below promises. A step that it finds is true, and adds to the sheet. If
+// it finds none, its source is used up. And a source can't be used up, on this sheet or a later
+// one, until the step's marks are known.
+pub spec fn is_fair(
+  found: Step?,
+  sheet: Sheet,
+  wiring: Wiring,
+  is_used_up: fn(Sheet) -> Bool,
+) -> Bool {
+  step = found else return is_used_up(sheet)
+  (every mark in step.marks { mark.is_true_of(wiring) })
+    and (any mark in step.marks { not sheet.knows(mark) })
+    and every later: Sheet {
+      if is_ahead_of(later, sheet, wiring) and is_used_up(later) {
+        every mark in step.marks { later.knows(mark) }
+      }
+    }
+}
+
+// The easiest step that can be taken. Among equals, it's the one from the earliest call.
+pub fn next_step(sheet: Sheet, calls: [Call]) -> Step? {
+  claim every wiring: Wiring {
+    if sheet.is_true_of(wiring) and wiring.fits_all(calls) {
+      is_fair(result, sheet, wiring, it => is_stuck(it, wiring, calls))
+    }
+  }
+
+  var steps = all_jacks().filter_map(jack => step_from_jack(sheet, jack))
+  for index, call in calls {
+    invariant every wiring: Wiring {
+      if sheet.is_true_of(wiring) and wiring.fits_all(calls) {
+        (not steps.is_empty() or is_stuck(sheet, wiring, calls[..index])) and every step in steps {
+          is_fair(step, sheet, wiring, it => is_stuck(it, wiring, calls))
+        }
+      }
+    }
+
+    if step_from_call(sheet, call, index) is some(step) { steps.push(step) }
+  }
+
+  steps.min_by(step => Int(step.technique))
 }
 
 fn step_from_jack(sheet: Sheet, jack: Jack) -> Step? {
-  claim if result is some(step) {
-    step.is_news(sheet) and every wiring: Wiring {
-      if sheet.is_true_of(wiring) { step.is_true_of(wiring) }
+  claim every wiring: Wiring {
+    if sheet.is_true_of(wiring) {
+      is_fair(result, sheet, wiring, it => is_jack_used_up(it, wiring, jack))
     }
   }
 
@@ -44,13 +86,19 @@ fn step_from_jack(sheet: Sheet, jack: Jack) -> Step? {
 }
 
 pub fn step_from_call(sheet: Sheet, call: Call, index: Size) -> Step? {
-  claim if result is some(step) {
-    step.is_news(sheet) and every wiring: Wiring {
-      if sheet.is_true_of(wiring) and wiring.fits(call) { step.is_true_of(wiring) }
+  claim every wiring: Wiring {
+    if sheet.is_true_of(wiring) and wiring.fits(call) {
+      is_fair(result, sheet, wiring, it => is_call_used_up(it, wiring, call))
     }
   }
 
   traced = trace(sheet, call)
+  prove every wiring: Wiring {
+    if sheet.is_true_of(wiring) and wiring.fits(call) { gap_decides(sheet, wiring, call, traced) }
+  } by {
+    only_the_gap_matters(sheet, wiring, call, traced)
+  }
+
   match traced.gap() {
     1 => {
       cord = call.legs[traced.start].cord(traced.from, traced.to)
@@ -62,11 +110,11 @@ pub fn step_from_call(sheet: Sheet, call: Call, index: Size) -> Step? {
 }
 
 fn step_from_span(sheet: Sheet, span: Span, source: Source) -> Step? {
-  claim if result is some(step) {
-    (step.is_news(sheet) or sheet.follow(span.first, span.from) is not none)
-      and every wiring: Wiring {
-        if sheet.is_true_of(wiring) and span.is_true_of(wiring) { step.is_true_of(wiring) }
-      }
+  proved require sheet.follow(span.first, span.from) is none
+  claim every wiring: Wiring {
+    if sheet.is_true_of(wiring) and span.is_true_of(wiring) {
+      is_fair(result, sheet, wiring, it => is_span_used_up(it, wiring, span))
+    }
   }
 
   if only_socket(socket => span.can_pass(sheet, socket)) is some(middle) {
@@ -85,8 +133,9 @@ fn step_from_span(sheet: Sheet, span: Span, source: Source) -> Step? {
 // The cords that are still allowed, but touch a middle socket that the call can't pass through.
 fn dead_ends(sheet: Sheet, span: Span) -> List<Cord> {
   claim every cord in result {
-    sheet.allows(cord) and every wiring: Wiring {
-      if sheet.is_true_of(wiring) and span.is_true_of(wiring) { not wiring.has(cord) }
+    sheet.allows(cord) and any middle: Socket {
+      not span.can_pass(sheet, middle)
+        and (cord == span.cord_into(middle) or cord == span.cord_out_of(middle))
     }
   }
 
@@ -105,24 +154,4 @@ fn dead_ends(sheet: Sheet, span: Span) -> List<Cord> {
 fn only_socket(passes: pure fn(Socket) -> Bool) -> Socket? {
   first = try sockets.first_where(passes)
   if sockets.any(other => other != first and passes(other)) { none } else { first }
-}
-
-// The easiest step that can be taken. Among equals, it's the one from the earliest call.
-pub fn next_step(sheet: Sheet, calls: [Call]) -> Step? {
-  claim if result is some(step) {
-    step.is_news(sheet) and every wiring: Wiring {
-      if sheet.is_true_of(wiring) and wiring.fits_all(calls) { step.is_true_of(wiring) }
-    }
-  }
-
-  var steps = all_jacks().filter_map(jack => step_from_jack(sheet, jack))
-  for index, call in calls {
-    if step_from_call(sheet, call, index) is some(step) { steps.push(step) }
-  }
-
-  steps.min_by(step => Int(step.technique))
-}
-
-pub fn Step.write_on(self, edit sheet: Sheet) {
-  for mark in @marks { sheet.write(mark) }
 }

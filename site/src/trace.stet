@@ -1,5 +1,6 @@
 // Follows a call along the ticked cords: onward from its line, and back from whoever it rang.
 import ./sheet { Sheet }
+import ./stuck { is_known_outside }
 import ./wiring { Call, Cord, Leg, Socket, Wiring, sockets }
 
 // A leg that has been traced. `index` is its place in the call.
@@ -28,9 +29,7 @@ pub spec fn Trace.is_faithful(self, sheet: Sheet, call: Call) -> Bool {
 pub spec fn Trace.is_known_outside_gap(self, sheet: Sheet, call: Call) -> Bool {
   every wiring: Wiring {
     if sheet.is_true_of(wiring) and wiring.fits(call) {
-      every index in 0..call.legs.size {
-        @start <= index < @end or sheet.is_ticked(wiring.cord_on(call, index))
-      }
+      is_known_outside(sheet, wiring, call, @start, @end)
     }
   }
 }
