@@ -20,6 +20,12 @@ pub type Source = call(index: Size) | jack(Jack)
 pub data Step { source: Source, technique: Technique, marks: List<Mark> }
 
 pub fn Step.write_on(self, edit sheet: Sheet) {
+  claim every cord: Cord {
+    if sheet.sign_at(cord) is some(sign) {
+      old sheet.sign_at(cord) == sign or @marks.has(Mark { cord, sign })
+    }
+  }
+
   for mark in @marks { sheet.write(mark) }
 }
 

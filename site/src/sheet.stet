@@ -1,6 +1,6 @@
 // The player's three grids of ticks and crosses.
 import json { Json }
-import ./wiring { Cord, Leg, Panel, Socket, Wiring, sockets }
+import ./wiring { Cord, Jack, Leg, Panel, Socket, Wiring, all_cords, all_jacks, sockets }
 
 pub type Sign = tick | cross
 pub Sign is Json
@@ -10,10 +10,6 @@ pub data Mark { cord: Cord, sign: Sign }
 pub Mark is Json
 
 pub fn Mark.is_true_of(self, wiring: Wiring) -> Bool { wiring.has(@cord) == (@sign == :tick) }
-
-pub const all_cords: List<Cord> = Panel.all.flat_map(
-  panel => sockets.flat_map(input => sockets.map(output => Cord { panel, input, output }))
-)
 
 type Grids = [[[Sign?; 6]; 6]; 3]
 
@@ -40,7 +36,9 @@ pub fn Sheet.is_ticked(self, cord: Cord) -> Bool { @sign_at(cord) == :tick }
 pub fn Sheet.has(self, mark: Mark) -> Bool { @sign_at(mark.cord) == mark.sign }
 
 pub fn Sheet.marks(self) -> List<Mark> {
-  all_cords.filter_map(cord => @sign_at(cord).map(sign => Mark { cord, sign }))
+  claim every mark: Mark { result.has(mark) == @has(mark) }
+
+  all_cords().filter_map(cord => @sign_at(cord).map(sign => Mark { cord, sign }))
 }
 
 // Every mark on the sheet is right about this wiring.
@@ -140,9 +138,41 @@ pub fn Sheet.cord_count(self, panel: Panel) -> Int {
   sockets.count(input => @follow(Leg { panel }, input) is not none)
 }
 
-// Every input of every panel has its cord.
+// Every socket of every panel has its cord.
 pub fn Sheet.is_full(self) -> Bool {
-  claim result == every panel: Panel, input: Socket { @follow(Leg { panel }, input) is not none }
+  claim result == every jack: Jack { @follow(jack.leg, jack.socket) is not none }
 
-  Panel.all.all(panel => sockets.all(input => @follow(Leg { panel }, input) is not none))
+  all_jacks().all(jack => @follow(jack.leg, jack.socket) is not none)
+}
+
+// The sheet ticks all of this wiring's cords, and no others.
+pub spec fn Sheet.spells(self, wiring: Wiring) -> Bool {
+  every cord: Cord { @is_ticked(cord) == wiring.has(cord) }
+}
+
+pub proof fn full_sheet_spells_its_wiring(sheet: Sheet, wiring: Wiring) {
+  claim if sheet.is_true_of(wiring) { sheet.is_full() == sheet.spells(wiring) }
+
+  if not sheet.is_true_of(wiring) { return }
+  prove every cord: Cord {
+    if sheet.is_full() and wiring.has(cord) { sheet.is_ticked(cord) }
+  } by {
+    jack = Jack { leg: Leg { panel: cord.panel }, socket: cord.input }
+    prove all_jacks().has(jack)
+    if sheet.follow(jack.leg, jack.socket) is some(output) {
+      at_cord(sheet, wiring, jack.cord_to(output))
+    }
+  }
+
+  prove every jack: Jack {
+    if sheet.spells(wiring) { sheet.follow(jack.leg, jack.socket) is not none }
+  } by {
+    at_cord(sheet, wiring, jack.cord_to(wiring.exit(jack.leg, jack.socket)))
+  }
+}
+
+// Points the prover at the one cord that a proof needs.
+proof fn at_cord(sheet: Sheet, wiring: Wiring, cord: Cord) {
+  claim if sheet.is_true_of(wiring) and sheet.is_ticked(cord) { wiring.has(cord) }
+  claim if sheet.spells(wiring) and wiring.has(cord) { sheet.is_ticked(cord) }
 }

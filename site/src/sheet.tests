@@ -10,7 +10,7 @@ test "a tick rules out the rest of its row and column, in its own panel" {
   sheet = Sheet.of([tick(:red, 2, 5)])
   expect sheet.obstacle(cord(:red, 2, 1)) == tick(:red, 2, 5)
   expect sheet.obstacle(cord(:red, 3, 5)) == tick(:red, 2, 5)
-  expect all_cords.count(each => not sheet.allows(each)) == 10
+  expect all_cords().count(each => not sheet.allows(each)) == 10
 }
 
 test "a tick unplugs the cords in its way, and leaves the crosses" {
@@ -24,7 +24,7 @@ test "a sheet is rebuilt exactly from its marks" (marks: List<Mark>) {
 }
 
 test "a sheet is full with eighteen cords, and not with seventeen" {
-  cords = all_cords.filter(each => sample_wiring().has(each))
+  cords = all_cords().filter(each => sample_wiring().has(each))
   var sheet = Sheet.of(cords.map(each => Mark { cord: each, sign: :tick }))
   expect sheet.is_full()
   sheet.erase(cord(:green, 6, 5))

@@ -21,6 +21,19 @@ pub Panel is Json
 pub data Cord { panel: Panel, input: Socket, output: Socket }
 pub Cord is Json
 
+pub fn all_cords() -> List<Cord> {
+  claim every cord: Cord { result.has(cord) }
+
+  var cords = List<Cord>()
+  for panel in Panel.all {
+    for input in sockets {
+      for output in sockets { cords.push(Cord { panel, input, output }) }
+    }
+  }
+
+  cords
+}
+
 // Two different cords clash if they need the same socket.
 pub fn Cord.clashes_with(self, other: Cord) -> Bool {
   @panel == other.panel and (@input == other.input) != (@output == other.output)
