@@ -1,0 +1,86 @@
+.notebook {
+  --rule: #c9b78f;
+  padding-block: 0.9rem 1rem;
+  color: #33281c;
+  background: linear-gradient(90deg, #0000 2.1rem, #c4564566 2.1rem calc(2.1rem + 1px), #0000 0), #f4ead0;
+  border-radius: 3px 10px 10px 3px;
+  box-shadow: 2px 2px 0 #d8caa6, 4px 4px 0 #b5a67f, 6px 10px 24px #000a;
+}
+
+header {
+  display: flex;
+  align-items: baseline;
+  justify-content: space-between;
+  padding-inline: 2.6rem 0.9rem;
+}
+
+h2 { margin: 0; font: italic 600 1.45rem var(--font-heading); color: inherit }
+
+ol { margin: 0; padding: 0; list-style: none }
+li { margin: 0; border-bottom: 1px solid var(--rule) }
+
+.headings, .entry {
+  display: grid;
+  grid-template-columns: 1.9rem 2.1rem 1fr 4.9rem 1.2rem;
+  gap: 0.2rem;
+  align-items: center;
+  padding: 0 0.5rem 0 0;
+}
+
+.headings {
+  padding-block: 0.4rem 0.2rem;
+  font: italic 0.85rem var(--font-heading);
+  color: #6b5a40;
+  border-bottom: 3px double var(--rule);
+}
+
+.headings :nth-child(2) { justify-self: center }
+
+.entry {
+  width: 100%;
+  height: clamp(2.05rem, 5.2vh, 2.9rem);
+  min-height: 0;
+  color: inherit;
+  border-radius: 0;
+  cursor: pointer;
+}
+
+.entry:hover { background: #d9b95c30 }
+.entry[aria-current] { background: #f3cd5a80; box-shadow: inset 4px 0 #8a5a12 }
+.entry:focus-visible { outline: 2px solid #33281c; outline-offset: -2px }
+
+.ordinal { justify-self: end; font: italic 0.9rem var(--font-heading); color: #6b5a40 }
+
+.socket {
+  display: inline-grid;
+  flex: none;
+  place-items: center;
+  justify-self: center;
+  width: 1.35rem;
+  height: 1.35rem;
+  font: 700 0.8rem var(--font-sans);
+  border: 1.5px solid currentColor;
+  border-radius: 50%;
+}
+
+.legs { display: flex; gap: 2px }
+.rings { display: flex; gap: 0.3rem; align-items: center; font: 1rem var(--font-heading) }
+
+.leg {
+  display: inline-flex;
+  gap: 1px;
+  align-items: center;
+  height: 1.4rem;
+  padding-inline: 0.35rem 0.6rem;
+  font: 700 0.75rem var(--font-sans);
+  color: var(--ink);
+  background: color-mix(in srgb, var(--cord) 30%, #fffaf0);
+  clip-path: polygon(0 0, calc(100% - 7px) 0, 100% 50%, calc(100% - 7px) 100%, 0 100%);
+}
+
+.leg.backward {
+  padding-inline: 0.4rem 0.3rem;
+  clip-path: polygon(7px 0, 100% 0, 100% 100%, 7px 100%, 0 50%);
+}
+
+.leg :global(svg) { width: 0.75rem; height: 0.75rem; stroke-width: 3 }

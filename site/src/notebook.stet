@@ -1,0 +1,49 @@
+// The operator's notebook, with a line for each test call.
+import icons { Icon }
+import ./game
+import ./subscribers { subscriber_at }
+import ./wiring { Call, Leg }
+import ./wording { call_sentence }
+
+pub view Notebook() {
+  <section class="notebook" aria-labelledby="notebook-title">
+    <header>
+      <h2 id="notebook-title">"Test calls"</h2>
+    </header>
+    <div class="headings" aria-hidden="true">
+      <span></span><span>"Line"</span><span>"went through"</span><span>"and rang"</span>
+    </div>
+    <ol>
+      for index, call in game.puzzle.calls key index { <Entry index={index} call={call}/> }
+    </ol>
+  </section>
+}
+
+view Entry(index: Size, call: Call) {
+  live subscriber = subscriber_at(call.rings)
+
+  <li>
+    <button
+      id="call-{index + 1}"
+      class="plain entry"
+      aria-label="Call {index + 1}. {call_sentence(call)}"
+      aria-current={if game.selected == index { "true" }}
+      on.click={game.select(index)}
+    >
+      <span class="ordinal">"{index + 1}."</span>
+      <span class="socket">"{call.line}"</span>
+      <span class="legs">
+        for position, leg in call.legs key position { <LegTag leg={leg}/> }
+      </span>
+      <span class="rings"><span class="socket">"{call.rings}"</span>{@subscriber.name}</span>
+    </button>
+  </li>
+}
+
+// A tag points the way that the call crossed its panel.
+pub view LegTag(leg: Leg) {
+  <span class="leg panel-{leg.panel.name}" class.backward={leg.is_backward}>
+    if leg.is_backward { <Icon name={icons.undo_2}/> }
+    {leg.panel.name}
+  </span>
+}
