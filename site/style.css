@@ -16,6 +16,9 @@
   --fault: #ff9d3c;
 }
 
+/* Notices appear over the notebook, where they hide nothing that is being worked on. */
+.toasts { --toasts-inset: auto auto 1rem 1rem }
+
 body {
   min-height: 100dvh;
   color: var(--ivory);

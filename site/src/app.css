@@ -18,3 +18,6 @@ main {
   gap: 1.4rem;
   align-items: start;
 }
+
+.desk { display: grid; gap: 0.65rem; grid-template-columns: minmax(0, 1fr) }
+.grids { display: grid; grid-template-columns: repeat(auto-fit, minmax(13rem, 1fr)); gap: 0.75rem }

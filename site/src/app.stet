@@ -1,5 +1,10 @@
 // The Crossed Switchboard: deduce how three telephone panels are wired, from a notebook of calls.
+import widgets/toasts
+import widgets/tooltips
+import ./grid { Grid }
 import ./notebook { Notebook }
+import ./tools { Tools }
+import ./wiring { Panel }
 
 view Page() {
   <div class="exchange dark">
@@ -11,6 +16,14 @@ view Page() {
     </header>
     <main>
       <Notebook/>
+      <div class="desk">
+        <div class="grids">
+          for panel in Panel.all { <Grid panel={panel}/> }
+        </div>
+        <Tools/>
+      </div>
     </main>
+    <toasts.ToastList/>
+    <tooltips.Tooltips/>
   </div>
 }

@@ -1,10 +1,47 @@
 // The game that's being played, and everything that the player can do to it.
+import extra/undo { History }
+import widgets/toasts
 import ./setter { Edition, set_puzzle }
+import ./sheet { Mark, Sheet, Sign }
+import ./wording { unplugged_sentence }
 
 pub var edition = Edition { shift: :day, number: 1 }
 pub live puzzle = set_puzzle(@edition)
+
+pub var sheet = Sheet.blank()
+var history = History<Sheet>.new()
+pub live can_undo = @history.can_undo()
+pub live can_redo = @history.can_redo()
+
+// What a plain click on a grid writes.
+pub var pen = Sign.tick
 
 // The place in the notebook of the call that's being traced.
 pub var selected: Size = 0
 
 pub fn select(index: Size) { @selected = index }
+
+pub fn choose_pen(sign: Sign) { @pen = sign }
+
+// Writes a mark, or rubs it out if it's there already.
+pub fn toggle(mark: Mark) {
+  var next = copy @sheet
+  if next.has(mark) { next.erase(mark.cord) } else { next.write(mark) }
+  unplugged = @sheet.marks()
+    .map(it => it.cord)
+    .filter(cord => cord != mark.cord and next.sign_at(cord) is none)
+  if not unplugged.is_empty() { toasts.show(unplugged_sentence(unplugged)) }
+  make_move(next)
+}
+
+pub fn clear() { make_move(Sheet.blank()) }
+
+fn make_move(next: Sheet) {
+  if next == @sheet { return }
+  @history.record(@sheet)
+  @sheet = next
+}
+
+pub fn undo() { @history.undo(edit @sheet) }
+
+pub fn redo() { @history.redo(edit @sheet) }

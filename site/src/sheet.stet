@@ -5,6 +5,10 @@ import ./wiring { Cord, Jack, Leg, Panel, Socket, Wiring, all_cords, all_jacks, 
 pub type Sign = tick | cross
 pub Sign is Json
 
+pub fn Sign.opposite(self) -> Sign {
+  if self == :tick { :cross } else { :tick }
+}
+
 // A tick says that a cord is there, and a cross says that it isn't.
 pub data Mark { cord: Cord, sign: Sign }
 pub Mark is Json

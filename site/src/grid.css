@@ -1,0 +1,51 @@
+.panel {
+  padding: 0.45rem 0.6rem 0.5rem 0.35rem;
+  background: linear-gradient(#1f1914, var(--bakelite));
+  border: 1px solid #000;
+  border-top: 3px solid var(--cord);
+  border-radius: 8px;
+  box-shadow: 0 0 0 1px #8d6f3a55, 0 6px 16px #0008;
+}
+
+header { display: flex; align-items: baseline; justify-content: space-between; padding-left: 0.45rem }
+h2 { margin: 0; font: 600 1.05rem var(--font-heading); color: var(--cord) }
+.count { font-size: 0.8rem; color: var(--faded) }
+
+table { display: table; width: 100%; margin: 0; table-layout: fixed; border-spacing: 2px; border-collapse: separate }
+tr, th, td { padding: 0; text-align: center; vertical-align: middle; background: none; border: 0 }
+th { font: 700 0.85rem var(--font-sans); color: var(--brass) }
+thead th { height: 1.6rem }
+tr:hover > th[scope=row] { color: #fff }
+
+.corner { position: relative; font: italic 0.72rem/1 var(--font-heading); color: var(--faded) }
+.corner :first-child { position: absolute; top: 0.1rem; right: 0 }
+.corner :last-child { position: absolute; bottom: -0.1rem; left: 0.3rem }
+
+.cell {
+  display: grid;
+  place-items: center;
+  width: 100%;
+  height: clamp(1.75rem, 4.1vh, 2.75rem);
+  min-height: 0;
+  padding: 0;
+  color: transparent;
+  background: color-mix(in srgb, var(--cord) 13%, #2f2820);
+  border-radius: 4px;
+  cursor: pointer;
+  touch-action: manipulation;
+  transition: background-color 0.15s;
+}
+
+.cell :global(svg) { width: 1.15rem; height: 1.15rem; stroke-width: 3 }
+.cell:focus-visible { outline: 2px solid #fff; outline-offset: 0 }
+
+.cell[data-look=ticked] { color: var(--bakelite); background: var(--cord) }
+.cell[data-look=crossed] { color: var(--ivory); background: #1d1813 }
+.cell[data-look=ruled_out] { color: #5b4f40; background: #1d1813 }
+.cell[data-look=ruled_out] :global(svg) { width: 0.8rem; height: 0.8rem }
+
+/* A blank cell holds an unseen copy of the pen's mark, which shows faintly under the pointer. */
+@media (hover: hover) {
+  .cell:hover { filter: brightness(1.25) }
+  .cell[data-look=blank]:hover { color: #ffffff66 }
+}
