@@ -19,15 +19,6 @@
 /* Notices appear over the notebook, where they hide nothing that is being worked on. */
 .toasts { --toasts-inset: auto auto 1rem 1rem }
 
-body {
-  min-height: 100dvh;
-  color: var(--ivory);
-  background:
-    radial-gradient(ellipse 70% 55% at 62% 0, #6b442455, transparent),
-    repeating-linear-gradient(90deg, #0000 0 5px, #0000000d 5px 7px, #0000 7px 17px, #ffffff04 17px 19px),
-    #261911;
-}
-
 /* Each panel has a bright color for the dark board, and an ink for the notebook's paper. */
 .panel-red { --cord: #f0665a; --ink: #a92c22 }
 .panel-blue { --cord: #62a8f5; --ink: #1f569c }

@@ -1,4 +1,12 @@
-.exchange { max-width: 92rem; margin-inline: auto; padding: 0.75rem 1.25rem 1rem }
+.exchange {
+  padding: 0.75rem max(1.25rem, 50vw - 46rem) 1rem;
+  min-height: 100dvh;
+  color: var(--ivory);
+  background:
+    radial-gradient(ellipse 70% 55% at 62% 0, #6b442455, transparent),
+    repeating-linear-gradient(90deg, #0000 0 5px, #0000000d 5px 7px, #0000 7px 17px, #ffffff04 17px 19px),
+    #261911;
+}
 
 header {
   display: flex;

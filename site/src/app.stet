@@ -1,6 +1,7 @@
 // The Crossed Switchboard: deduce how three telephone panels are wired, from a notebook of calls.
 import widgets/toasts
 import widgets/tooltips
+import ./board { Board }
 import ./grid { Grid }
 import ./notebook { Notebook }
 import ./tools { Tools }
@@ -17,6 +18,7 @@ view Page() {
     <main>
       <Notebook/>
       <div class="desk">
+        <Board/>
         <div class="grids">
           for panel in Panel.all { <Grid panel={panel}/> }
         </div>

@@ -3,6 +3,7 @@ import extra/undo { History }
 import widgets/toasts
 import ./setter { Edition, set_puzzle }
 import ./sheet { Mark, Sheet, Sign }
+import ./trace { trace }
 import ./wording { unplugged_sentence }
 
 pub var edition = Edition { shift: :day, number: 1 }
@@ -18,6 +19,8 @@ pub var pen = Sign.tick
 
 // The place in the notebook of the call that's being traced.
 pub var selected: Size = 0
+pub live call = @puzzle.calls[@selected]
+pub live traced = trace(@sheet, @call)
 
 pub fn select(index: Size) { @selected = index }
 

@@ -38,7 +38,7 @@ li { margin: 0; border-bottom: 1px solid var(--rule) }
 
 .entry {
   width: 100%;
-  height: clamp(2.05rem, 5.2vh, 2.9rem);
+  height: clamp(2.05rem, 5vh, 2.9rem);
   min-height: 0;
   color: inherit;
   border-radius: 0;

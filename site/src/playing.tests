@@ -27,3 +27,39 @@ pub fn cells(tab: BrowserTab, selector: Str) -> List<Text> {
 pub fn ticks(tab: BrowserTab) -> List<Text> { cells(tab, "[data-look=ticked]") }
 
 pub fn crosses(tab: BrowserTab) -> List<Text> { cells(tab, "[data-look=crossed]") }
+
+// The socket whose circle is centered on a point of the drawing, such as "entry-2-5".
+fn socket_at(tab: BrowserTab, x: Str, y: Str) -> Text {
+  columns = [
+    "line", "lamp", "entry-1", "exit-1", "entry-2", "exit-2", "entry-3", "exit-3", "entry-4",
+    "exit-4",
+  ]
+  for column in columns {
+    if not is_near(tab, "{column}-1", "cx", x) { continue }
+    for socket in 1..=6 {
+      if is_near(tab, "{column}-{socket}", "cy", y) { return "{column}-{socket}" }
+    }
+  }
+
+  "nowhere"
+}
+
+fn is_near(tab: BrowserTab, id: Str, attribute: Str, coordinate: Str) -> Bool {
+  circle = css("#{id} circle")
+  if tab.count(circle) == 0 { return false }
+  center = (tab.attribute(circle, attribute) else "").to_float() else panic("no center")
+  (center - (coordinate.to_float() else panic("not a number"))).abs() < 0.1
+}
+
+// Reads a drawn path back as the sockets that it joins, in order.
+pub fn sockets_on(tab: BrowserTab, selector: Str) -> Text {
+  path = tab.attribute(css(selector), "d") else panic("no path")
+  pieces = path.strip_prefix("M") else panic("no start")
+  var joined = List<Text>()
+  for piece in pieces.replace("C", "L").split('L') {
+    words = piece.words().list()
+    joined.push(socket_at(tab, words[words.size - 2], words[words.size - 1]))
+  }
+
+  joined.join(" ")
+}

@@ -1,0 +1,68 @@
+.board {
+  --cord-width: 6px;
+  display: block;
+  width: 100%;
+  background: linear-gradient(#3a2617, #2a1a0f);
+  border-radius: 10px;
+  box-shadow: 0 0 0 1px #000, 0 0 0 2px #8d6f3a88, inset 0 2px 18px #000a, 0 8px 20px #0008;
+  user-select: none;
+}
+
+.scale-narrow { --cord-width: 4.5px }
+
+text { text-anchor: middle; dominant-baseline: central }
+path { fill: none; stroke-linecap: round; stroke-linejoin: round }
+
+.wire { stroke: var(--old-brass); stroke-width: 2 }
+.plate { fill: var(--bakelite); stroke: color-mix(in srgb, var(--cord) 55%, #000); stroke-width: 1.5 }
+.caption { font: italic 13px var(--font-heading); fill: var(--faded) }
+.name { font: 600 16px var(--font-heading); fill: var(--cord) }
+.backward { font-style: italic; font-weight: 400; fill: var(--ivory) }
+.scale-narrow .name { font-size: 14px }
+.scale-narrow .caption { font-size: 12px }
+
+.cord { opacity: 0.42; transition: opacity 0.25s }
+.cord.used { opacity: 1 }
+.shadow { stroke: #000; stroke-width: calc(var(--cord-width) + 3px) }
+.cloth { stroke: var(--cord); stroke-width: var(--cord-width) }
+.used .cloth { stroke-width: calc(var(--cord-width) + 2px) }
+.braid { stroke: #0005; stroke-width: var(--cord-width); stroke-dasharray: 1.5 3.5; stroke-linecap: butt }
+.possible { stroke: var(--cord); stroke-width: 2.2; stroke-dasharray: 0.1 5.5 }
+
+.current {
+  stroke: var(--lamp);
+  stroke-width: 2.6;
+  stroke-dasharray: 1;
+  filter: drop-shadow(0 0 4px #ffc94d);
+  animation: flow 0.55s ease-out;
+  pointer-events: none;
+}
+
+.round circle { fill: #0a0806; stroke: var(--old-brass); stroke-width: 2 }
+.round text { font: 700 13px var(--font-sans); fill: var(--faded) }
+.scale-narrow .round text { font-size: 12px }
+.plugged circle { fill: color-mix(in srgb, var(--cord) 45%, #000); stroke: var(--brass) }
+.plugged text { fill: #fff }
+
+.waiting circle, .wanted .lamp circle { stroke: var(--lamp); stroke-width: 3 }
+.waiting circle { animation: pulse 1.1s ease-in-out infinite alternate }
+.waiting text, .wanted .lamp text { fill: var(--lamp) }
+
+.calling circle, .reached .lamp circle {
+  fill: var(--lamp);
+  stroke: var(--brass);
+  filter: drop-shadow(0 0 8px #ffc94d);
+}
+
+.calling text, .reached .lamp text { fill: var(--bakelite) }
+
+.subscriber { color: var(--faded) }
+.subscriber.wanted { color: var(--lamp) }
+.subscriber.reached:not(.wanted) { --lamp: var(--fault); color: var(--fault) }
+.who { font: 17px var(--font-heading); fill: currentColor; text-anchor: start }
+.reached .portrait { animation: ring 0.12s 0.45s 7 alternate }
+.portrait :global(svg) { width: 18px; height: 18px }
+
+@keyframes flow { from { stroke-dashoffset: 1 } }
+@keyframes pulse { to { filter: drop-shadow(0 0 7px #ffc94d) } }
+@keyframes ring { from { rotate: -16deg } to { rotate: 16deg } }
