@@ -4,6 +4,7 @@ import widgets/tooltips
 import ./board { Board }
 import ./grid { Grid }
 import ./notebook { Notebook }
+import ./status { Status }
 import ./tools { Tools }
 import ./wiring { Panel }
 
@@ -19,6 +20,7 @@ view Page() {
       <Notebook/>
       <div class="desk">
         <Board/>
+        <Status/>
         <div class="grids">
           for panel in Panel.all { <Grid panel={panel}/> }
         </div>

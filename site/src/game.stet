@@ -20,9 +20,19 @@ pub var pen = Sign.tick
 // The place in the notebook of the call that's being traced.
 pub var selected: Size = 0
 pub live call = @puzzle.calls[@selected]
-pub live traced = trace(@sheet, @call)
+pub live traces = @puzzle.calls.map(each => trace(@sheet, each))
+pub live traced = @traces[@selected]
 
 pub fn select(index: Size) { @selected = index }
+
+// Goes down the notebook to the next call that doesn't get through yet, and round to the top.
+pub fn select_next_open() {
+  count = @traces.size
+  for distance in 1..count {
+    index = (@selected + distance) % count
+    if not @traces[index].is_connected() { return select(index) }
+  }
+}
 
 pub fn choose_pen(sign: Sign) { @pen = sign }
 

@@ -40,6 +40,7 @@ tr:hover > th[scope=row] { color: #fff }
 .cell:focus-visible { outline: 2px solid #fff; outline-offset: 0 }
 
 .cell[data-look=ticked] { color: var(--bakelite); background: var(--cord) }
+.cell.on-route { box-shadow: inset 0 0 0 2px var(--lamp), 0 0 9px #ffc94daa }
 .cell[data-look=crossed] { color: var(--ivory); background: #1d1813 }
 .cell[data-look=ruled_out] { color: #5b4f40; background: #1d1813 }
 .cell[data-look=ruled_out] :global(svg) { width: 0.8rem; height: 0.8rem }

@@ -16,6 +16,8 @@ header {
 
 h2 { margin: 0; font: italic 600 1.45rem var(--font-heading); color: inherit }
 
+.tally { font: italic 0.95rem var(--font-heading); color: #6b5a40 }
+
 ol { margin: 0; padding: 0; list-style: none }
 li { margin: 0; border-bottom: 1px solid var(--rule) }
 
@@ -63,6 +65,7 @@ li { margin: 0; border-bottom: 1px solid var(--rule) }
   border-radius: 50%;
 }
 
+.connected { display: grid; color: #8a5a12 }
 .legs { display: flex; gap: 2px }
 .rings { display: flex; gap: 0.3rem; align-items: center; font: 1rem var(--font-heading) }
 
@@ -77,6 +80,8 @@ li { margin: 0; border-bottom: 1px solid var(--rule) }
   background: color-mix(in srgb, var(--cord) 30%, #fffaf0);
   clip-path: polygon(0 0, calc(100% - 7px) 0, 100% 50%, calc(100% - 7px) 100%, 0 100%);
 }
+
+.leg.traced { color: #fffaf0; background: var(--ink) }
 
 .leg.backward {
   padding-inline: 0.4rem 0.3rem;

@@ -63,3 +63,7 @@ pub fn sockets_on(tab: BrowserTab, selector: Str) -> Text {
 
   joined.join(" ")
 }
+
+pub fn message(tab: BrowserTab) -> Text { tab.texts(css(".message p")).join("") }
+
+pub fn chosen_call(tab: BrowserTab) -> Text { tab.texts(css("[aria-current] .ordinal")).join("") }

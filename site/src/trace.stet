@@ -15,6 +15,8 @@ pub fn Trace.gap(self) -> Size { @end - @start }
 
 pub fn Trace.is_connected(self) -> Bool { @gap() == 0 and @from == @to }
 
+pub fn Trace.is_in_gap(self, index: Size) -> Bool { @start <= index < @end }
+
 // The trace uses only ticked cords, and if those are right, the real call goes where it does.
 pub spec fn Trace.is_faithful(self, sheet: Sheet, call: Call) -> Bool {
   @end <= call.legs.size and @hops.all(hop => sheet.is_ticked(hop.cord)) and every wiring: Wiring {

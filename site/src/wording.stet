@@ -1,5 +1,6 @@
 // Puts calls, cords and deductions into words.
 import ./subscribers { subscriber_at }
+import ./trace { Trace }
 import ./wiring { Call, Cord, Leg }
 
 fn leg_phrase(leg: Leg) -> Text {
@@ -22,4 +23,17 @@ fn listed(items: [Text], conjunction: Str = "and") -> Text {
 
 pub fn unplugged_sentence(cords: [Cord]) -> Text {
   "Unplugged {listed(cords.map(cord_name))}. A socket holds only one cord."
+}
+
+// Says how far a call has been traced, and leaves the deduction to the player.
+pub fn progress_sentence(call: Call, traced: Trace) -> Text {
+  match traced.gap() {
+    0 => "The {subscriber_at(traced.from).name} picks up: “{subscriber_at(traced.from).greeting}”"
+    1 => {
+      panel = call.legs[traced.start].panel.name
+      "One cord is missing. Tick the cell of the {panel} grid that joins the two glowing sockets."
+    }
+    2 => "Two cords are missing, and they must meet at the same number. The dotted lines show where each could still go."
+    else => "{traced.gap()} legs are still dark. Other calls will have to light some of them first."
+  }
 }

@@ -1,0 +1,20 @@
+/* There's room for three lines, so that the grids stay put as the message changes. */
+.message {
+  --tone: var(--brass);
+  display: grid;
+  grid-template-columns: auto 1fr auto;
+  gap: 0.75rem;
+  align-items: center;
+  min-height: 4.5rem;
+  padding: 0.25rem 0.75rem;
+  background: color-mix(in srgb, var(--tone) 9%, var(--bakelite));
+  border: 1px solid color-mix(in srgb, var(--tone) 35%, #000);
+  border-radius: 8px;
+}
+
+.message[data-tone=good] { --tone: var(--lamp) }
+.message > :global(svg) { width: 1.4rem; height: 1.4rem; color: var(--tone) }
+
+p { margin: 0; font-size: 0.95rem; line-height: 1.33 }
+strong { color: var(--tone) }
+.actions { display: flex; gap: 0.4rem }
