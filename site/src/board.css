@@ -27,6 +27,9 @@ path { fill: none; stroke-linecap: round; stroke-linejoin: round }
 .cloth { stroke: var(--cord); stroke-width: var(--cord-width) }
 .used .cloth { stroke-width: calc(var(--cord-width) + 2px) }
 .braid { stroke: #0005; stroke-width: var(--cord-width); stroke-dasharray: 1.5 3.5; stroke-linecap: butt }
+.cord.blamed { opacity: 1 }
+.blamed .shadow { stroke: var(--fault); stroke-width: calc(var(--cord-width) + 8px) }
+.crossed { stroke: var(--fault); stroke-width: 3; stroke-dasharray: 7 8 }
 .possible { stroke: var(--cord); stroke-width: 2.2; stroke-dasharray: 0.1 5.5 }
 
 .current {

@@ -3,7 +3,7 @@ import icons { Icon }
 import ./game
 import ./layout { Layout, Point, Scale, cord_path }
 import ./subscribers { subscriber_at }
-import ./wiring { Leg, Socket, sockets }
+import ./wiring { Cord, Leg, Socket, sockets }
 import ./wording { call_sentence }
 
 fn scale_for_window() -> Scale {
@@ -50,6 +50,7 @@ view Wires(layout: Layout) {
 fn caption_y(layout: Layout) -> F64 { layout.row(1) - layout.scale.radius * 1.9 }
 
 view Plate(layout: Layout, index: Size, leg: Leg) {
+  is_in_gap = game.traced.is_in_gap(index)
   (center, width) = (layout.center(index), layout.panel_width())
 
   <g id="leg-{index + 1}" class="panel-{leg.panel.name}">
@@ -79,14 +80,36 @@ view Plate(layout: Layout, index: Size, leg: Leg) {
       to = game.sheet.follow(leg, from) else continue
       path = cord_path(layout.entry(index, from), layout.exit(index, to))
       is_used = game.traced.hops.any(hop => hop.index == index and hop.from == from)
-      <g id="cord-{index + 1}-{from}" class="cord" class.used={is_used}>
+      <g
+        id="cord-{index + 1}-{from}"
+        class="cord"
+        class.used={is_used}
+        class.blamed={(is_used or is_in_gap) and is_to_blame(leg.cord(from, to))}
+      >
         <path class="shadow" d={path}/>
         <path class="cloth" d={path}/>
         <path class="braid" d={path}/>
       </g>
     }
     <Possibilities layout={layout} index={index}/>
+    if is_in_gap {
+      <BlamedCrosses layout={layout} index={index} leg={leg}/>
+    }
   </g>
+}
+
+// The drawing only marks the cords that stand in the way of the call that it shows.
+fn is_to_blame(cord: Cord) -> Bool { game.is_contradicted(game.selected) and game.is_blamed(cord) }
+
+view BlamedCrosses(layout: Layout, index: Size, leg: Leg) {
+  for from in sockets {
+    for to in sockets {
+      cord = leg.cord(from, to)
+      if game.sheet.sign_at(cord) == :cross and is_to_blame(cord) {
+        <path class="crossed" d={cord_path(layout.entry(index, from), layout.exit(index, to))}/>
+      }
+    }
+  }
 }
 
 // In a gap of two legs, dotted lines show each cord that the sheet still allows.

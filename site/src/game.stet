@@ -1,9 +1,11 @@
 // The game that's being played, and everything that the player can do to it.
 import extra/undo { History }
 import widgets/toasts
+import ./contradiction { contradictions }
 import ./setter { Edition, set_puzzle }
 import ./sheet { Mark, Sheet, Sign }
 import ./trace { trace }
+import ./wiring { Cord }
 import ./wording { unplugged_sentence }
 
 pub var edition = Edition { shift: :day, number: 1 }
@@ -22,6 +24,20 @@ pub var selected: Size = 0
 pub live call = @puzzle.calls[@selected]
 pub live traces = @puzzle.calls.map(each => trace(@sheet, each))
 pub live traced = @traces[@selected]
+
+live all_contradictions = contradictions(@sheet, @puzzle.calls)
+
+// The contradiction that's shown is the chosen call's, if it has one.
+pub live contradiction = @all_contradictions.first_where(it => it.trouble == :call(@selected))
+  else @all_contradictions.first()
+
+pub fn is_contradicted(index: Size) -> Bool {
+  @all_contradictions.any(it => it.trouble == :call(index))
+}
+
+pub fn is_blamed(cord: Cord) -> Bool {
+  @contradiction is some(shown) and shown.marks.any(mark => mark.cord == cord)
+}
 
 pub fn select(index: Size) { @selected = index }
 

@@ -22,6 +22,7 @@ tr:hover > th[scope=row] { color: #fff }
 .corner :last-child { position: absolute; bottom: -0.1rem; left: 0.3rem }
 
 .cell {
+  position: relative;
   display: grid;
   place-items: center;
   width: 100%;
@@ -44,6 +45,13 @@ tr:hover > th[scope=row] { color: #fff }
 .cell[data-look=crossed] { color: var(--ivory); background: #1d1813 }
 .cell[data-look=ruled_out] { color: #5b4f40; background: #1d1813 }
 .cell[data-look=ruled_out] :global(svg) { width: 0.8rem; height: 0.8rem }
+
+.cell.blamed {
+  z-index: 1;
+  box-shadow: 0 0 0 2px var(--bakelite), 0 0 0 4px var(--fault), 0 0 12px 4px var(--fault);
+}
+
+.cell.blamed[data-look=crossed] { color: var(--fault) }
 
 /* A blank cell holds an unseen copy of the pen's mark, which shows faintly under the pointer. */
 @media (hover: hover) {

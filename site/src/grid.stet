@@ -88,6 +88,7 @@ view Cell(cord: Cord, is_cursor: Bool, on.enter) {
     id={cell_id(cord)}
     class="plain cell"
     class.on-route={game.traced.hops.any(hop => hop.cord == cord)}
+    class.blamed={game.is_blamed(cord)}
     data-look={@look.name}
     tabindex={if is_cursor { 0 } else { -1 }}
     aria-label="{cord_name(cord)}, {@look.label}"

@@ -48,6 +48,7 @@ li { margin: 0; border-bottom: 1px solid var(--rule) }
 }
 
 .entry:hover { background: #d9b95c30 }
+.entry:has(.contradicted) { background: #ff8a2b55 }
 .entry[aria-current] { background: #f3cd5a80; box-shadow: inset 4px 0 #8a5a12 }
 .entry:focus-visible { outline: 2px solid #33281c; outline-offset: -2px }
 
@@ -66,6 +67,7 @@ li { margin: 0; border-bottom: 1px solid var(--rule) }
 }
 
 .connected { display: grid; color: #8a5a12 }
+.contradicted { display: grid; color: #b53d00 }
 .legs { display: flex; gap: 2px }
 .rings { display: flex; gap: 0.3rem; align-items: center; font: 1rem var(--font-heading) }
 

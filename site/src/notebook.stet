@@ -27,12 +27,20 @@ pub view Notebook() {
 
 view Entry(index: Size, call: Call, traced: Trace) {
   live subscriber = subscriber_at(call.rings)
+  live is_contradicted = game.is_contradicted(index)
+  live outcome = if @is_contradicted {
+    " It’s contradicted."
+  } else if traced.is_connected() {
+    " It gets through."
+  } else {
+    ""
+  }
 
   <li>
     <button
       id="call-{index + 1}"
       class="plain entry"
-      aria-label="Call {index + 1}. {call_sentence(call)}{if traced.is_connected() { " It gets through." } else { "" }}"
+      aria-label="Call {index + 1}. {call_sentence(call)}{@outcome}"
       aria-current={if game.selected == index { "true" }}
       on.click={game.select(index)}
     >
@@ -46,6 +54,9 @@ view Entry(index: Size, call: Call, traced: Trace) {
       <span class="rings"><span class="socket">"{call.rings}"</span>{@subscriber.name}</span>
       if traced.is_connected() {
         <span class="connected"><Icon name={icons.bell_ring}/></span>
+      }
+      if @is_contradicted {
+        <span class="contradicted"><Icon name={icons.triangle_alert}/></span>
       }
     </button>
   </li>

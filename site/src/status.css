@@ -13,8 +13,19 @@
 }
 
 .message[data-tone=good] { --tone: var(--lamp) }
+.message[data-tone=bad] { --tone: var(--fault) }
 .message > :global(svg) { width: 1.4rem; height: 1.4rem; color: var(--tone) }
 
 p { margin: 0; font-size: 0.95rem; line-height: 1.33 }
 strong { color: var(--tone) }
 .actions { display: flex; gap: 0.4rem }
+
+.mark {
+  padding: 0.05rem 0.35rem;
+  font-size: 0.85rem;
+  font-weight: 700;
+  color: var(--cord);
+  white-space: nowrap;
+  background: #0009;
+  border-radius: 4px;
+}

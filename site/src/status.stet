@@ -1,10 +1,14 @@
 // The strip under the drawing, which says where things stand.
 import icons { Drawing, Icon }
+import ./contradiction { Contradiction }
 import ./game
+import ./sheet { Mark }
 import ./wording
 
 pub view Status() {
-  <div class="status-strip" role="status"><Progress/></div>
+  <div class="status-strip" role="status">
+    if game.contradiction is some(found) { <Alarm found={found}/> } else { <Progress/> }
+  </div>
 }
 
 view Progress() {
@@ -26,13 +30,48 @@ view Progress() {
   </Message>
 }
 
-type Tone = plain | good
+view Alarm(found: Contradiction) {
+  marks = Set.of(found.marks).map(it => it)
+  sentence = wording.contradiction_sentence(found, game.sheet, game.puzzle.calls)
+  verdict = if marks.size == 1 { "This mark must go:" } else { "One of these must go:" }
+
+  <Message
+    tone={:bad}
+    icon={icons.triangle_alert}
+    title="Crossed wires!"
+    text="{sentence} {verdict}"
+    marks={marks}
+  >
+    if found.trouble is :call(index) and index != game.selected {
+      <button on.click={game.select(index)}>"Trace call {index + 1}"</button>
+    }
+  </Message>
+}
+
+type Tone = plain | good | bad
 
 // The children are the message's buttons.
-view Message(tone: Tone, icon: Drawing, title: Str, text: Str, children: view()) {
+view Message(
+  tone: Tone,
+  icon: Drawing,
+  title: Str,
+  text: Str,
+  marks: [Mark] = [],
+  children: view(),
+) {
   <div class="message" data-tone={tone.name}>
     <Icon name={icon}/>
-    <p><strong>{title}</strong>" {text}"</p>
+    <p>
+      <strong>{title}</strong>
+      " {text}"
+      for position, mark in marks key position { " " <MarkTag mark={mark}/> }
+    </p>
     <div class="actions">children()</div>
   </div>
+}
+
+view MarkTag(mark: Mark) {
+  <span class="mark panel-{mark.cord.panel.name}">
+    "{if mark.sign == :tick { "✓" } else { "✗" }} {wording.cord_name(mark.cord)}"
+  </span>
 }

@@ -1,5 +1,5 @@
 import test_tabs { css, open_tab }
-import ./playing { cell, cells, chosen_call, click_cells, message }
+import ./playing { cell, cells, chosen_call, click_cells, message, sockets_on }
 
 with test_tabs
 
@@ -33,4 +33,49 @@ test "Next call skips the calls that get through, and goes round to the top" {
   tab.click(css("#call-15"))
   tab.click("Next call")
   expect chosen_call(tab) == "4."
+}
+
+test "a contradiction names its call, and shows the cords in the strip, the grids and the drawing" {
+  tab = open_tab("/")
+  click_cells(tab, ["red-6-4", "green-4-2", "blue-2-3"])
+  expect message(tab)
+    == "Crossed wires! Call 3 rang the vicar, but your cords take it to the tailor. One of these must go: ✓ green 4→2 ✓ blue 2→3"
+  expect cells(tab, ".blamed") == ["blue-2-3", "green-4-2"]
+  expect tab.texts(css(".entry:has(.contradicted) .ordinal")) == ["3."]
+  expect tab.count(css(".board .blamed")) == 0
+
+  tab.click("Trace call 3")
+  expect sockets_on(tab, "#leg-1 .blamed .cloth") == "entry-1-4 exit-1-2"
+  expect sockets_on(tab, "#leg-2 .blamed .cloth") == "entry-2-2 exit-2-3"
+
+  tab.click("Undo")
+  expect tab.count(css(".blamed")) == 0 and tab.count(css(".contradicted")) == 0
+}
+
+test "a cross on a cord that a call needs is shown where the cord would be" {
+  tab = open_tab("/")
+  tab.right_click(cell("red-6-4"))
+  expect message(tab)
+    == "Crossed wires! Call 1 needs red 6→4, but that’s crossed out. This mark must go: ✗ red 6→4"
+  expect sockets_on(tab, ".board .crossed") == "entry-1-6 exit-1-4"
+}
+
+test "of several contradictions, the chosen call's is shown" {
+  tab = open_tab("/")
+  click_cells(tab, ["red-1-4", "blue-1-1"])
+  expect message(tab).contains("Call 1 needs red 6→4, but red 1→4 is in the way.")
+  tab.click(css("#call-2"))
+  expect message(tab).contains("Call 2 rang the vicar, but your cords take it to the doctor.")
+  expect cells(tab, ".blamed") == ["blue-1-1"]
+}
+
+test "a call with no way between two panels, and a column with no cell left, are contradictions" {
+  tab = open_tab("/")
+  tab.click("Cross")
+  click_cells(tab, ["green-1-1", "green-1-2", "green-1-3", "blue-4-4", "blue-5-4", "blue-6-4"])
+  expect message(tab).contains("Call 5 has no way left through green and then through blue.")
+  expect cells(tab, ".blamed").size == 6
+  tab.click("Clear the grids")
+  click_cells(tab, ["green-1-6", "green-2-6", "green-3-6", "green-4-6", "green-5-6", "green-6-6"])
+  expect message(tab).contains("Every cord is ruled out for green output 6.")
 }

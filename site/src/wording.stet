@@ -1,7 +1,9 @@
 // Puts calls, cords and deductions into words.
+import ./contradiction { Contradiction }
+import ./sheet { Mark, Sheet }
 import ./subscribers { subscriber_at }
-import ./trace { Trace }
-import ./wiring { Call, Cord, Leg }
+import ./trace { Trace, trace }
+import ./wiring { Call, Cord, Jack, Leg }
 
 fn leg_phrase(leg: Leg) -> Text {
   if leg.is_backward { "backward through {leg.panel.name}" } else { "through {leg.panel.name}" }
@@ -36,4 +38,38 @@ pub fn progress_sentence(call: Call, traced: Trace) -> Text {
     2 => "Two cords are missing, and they must meet at the same number. The dotted lines show where each could still go."
     else => "{traced.gap()} legs are still dark. Other calls will have to light some of them first."
   }
+}
+
+fn jack_name(jack: Jack) -> Text {
+  "{jack.leg.panel.name} {if jack.leg.is_backward { "output" } else { "input" }} {jack.socket}"
+}
+
+pub fn contradiction_sentence(found: Contradiction, sheet: Sheet, calls: [Call]) -> Text {
+  match found.trouble {
+    :jack(jack) => "Every cord is ruled out for {jack_name(jack)}."
+    :call(index) => "Call {index + 1} {what_stops(calls[index], sheet)}."
+  }
+}
+
+fn what_stops(call: Call, sheet: Sheet) -> Text {
+  traced = trace(sheet, call)
+  match traced.gap() {
+    0 => {
+      (wanted, reached) = (subscriber_at(call.rings), subscriber_at(traced.from))
+      "rang the {wanted.name}, but your cords take it to the {reached.name}"
+    }
+    1 => {
+      needed = call.legs[traced.start].cord(traced.from, traced.to)
+      obstacle = sheet.obstacle(needed) else panic("nothing stops this call")
+      "needs {cord_name(needed)}, but {obstacle_phrase(obstacle)}"
+    }
+    else => {
+      span = traced.span(call)
+      "has no way left {leg_phrase(span.first)} and then {leg_phrase(span.second)}"
+    }
+  }
+}
+
+fn obstacle_phrase(mark: Mark) -> Text {
+  if mark.sign == :cross { "that’s crossed out" } else { "{cord_name(mark.cord)} is in the way" }
 }
