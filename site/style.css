@@ -14,6 +14,7 @@
   --faded: #b9a98c;
   --lamp: #ffe9a3;
   --fault: #ff9d3c;
+  --hint: #dcc4ff;
 }
 
 /* Notices appear over the notebook, where they hide nothing that is being worked on. */

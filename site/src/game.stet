@@ -1,6 +1,7 @@
 // The game that's being played, and everything that the player can do to it.
 import extra/undo { History }
 import widgets/toasts
+import ./advice { Advice, advice_for }
 import ./contradiction { contradictions }
 import ./setter { Edition, set_puzzle }
 import ./sheet { Mark, Sheet, Sign }
@@ -39,7 +40,18 @@ pub fn is_blamed(cord: Cord) -> Bool {
   @contradiction is some(shown) and shown.marks.any(mark => mark.cord == cord)
 }
 
-pub fn select(index: Size) { @selected = index }
+// The hint that's showing. Its reasoning stays hidden until the player asks again.
+pub var advice: Advice? = none
+pub var is_explained = false
+
+pub fn is_hinted(cord: Cord) -> Bool {
+  @is_explained and @advice is some(shown) and shown.marks.any(mark => mark.cord == cord)
+}
+
+pub fn select(index: Size) {
+  if index != @selected { drop_hint() }
+  @selected = index
+}
 
 // Goes down the notebook to the next call that doesn't get through yet, and round to the top.
 pub fn select_next_open() {
@@ -67,10 +79,42 @@ pub fn clear() { make_move(Sheet.blank()) }
 
 fn make_move(next: Sheet) {
   if next == @sheet { return }
+  if @advice is some(shown) and not shown.outlasts(@sheet, next) { drop_hint() }
   @history.record(@sheet)
   @sheet = next
 }
 
-pub fn undo() { @history.undo(edit @sheet) }
+pub fn undo() {
+  drop_hint()
+  @history.undo(edit @sheet)
+}
 
-pub fn redo() { @history.redo(edit @sheet) }
+pub fn redo() {
+  drop_hint()
+  @history.redo(edit @sheet)
+}
+
+// The first press gives a nudge, and the second gives the reasoning.
+pub fn ask_for_hint() {
+  if @advice is not none {
+    @is_explained = true
+    return
+  }
+
+  hint = @puzzle.hint(@sheet) else return
+  if hint is :step(step) and step.source is :call(index) { select(index) }
+  @advice = advice_for(hint, @sheet, @puzzle.calls)
+}
+
+pub fn follow_hint() {
+  shown = @advice else return
+  var next = copy @sheet
+  match shown.hint {
+    :mistake(mark) => next.erase(mark.cord)
+    :step(step) => step.write_on(edit next)
+  }
+
+  make_move(next)
+}
+
+pub fn drop_hint() { (@advice, @is_explained) = (none, false) }

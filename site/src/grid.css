@@ -53,6 +53,8 @@ tr:hover > th[scope=row] { color: #fff }
 
 .cell.blamed[data-look=crossed] { color: var(--fault) }
 
+.cell.hinted { z-index: 1; outline: 2px dashed var(--hint); outline-offset: 0 }
+
 /* A blank cell holds an unseen copy of the pen's mark, which shows faintly under the pointer. */
 @media (hover: hover) {
   .cell:hover { filter: brightness(1.25) }

@@ -89,6 +89,7 @@ view Cell(cord: Cord, is_cursor: Bool, on.enter) {
     class="plain cell"
     class.on-route={game.traced.hops.any(hop => hop.cord == cord)}
     class.blamed={game.is_blamed(cord)}
+    class.hinted={game.is_hinted(cord)}
     data-look={@look.name}
     tabindex={if is_cursor { 0 } else { -1 }}
     aria-label="{cord_name(cord)}, {@look.label}"

@@ -14,6 +14,7 @@
 
 .message[data-tone=good] { --tone: var(--lamp) }
 .message[data-tone=bad] { --tone: var(--fault) }
+.message[data-tone=hint] { --tone: var(--hint) }
 .message > :global(svg) { width: 1.4rem; height: 1.4rem; color: var(--tone) }
 
 p { margin: 0; font-size: 0.95rem; line-height: 1.33 }

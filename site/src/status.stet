@@ -1,13 +1,20 @@
 // The strip under the drawing, which says where things stand.
 import icons { Drawing, Icon }
+import ./advice { Advice }
 import ./contradiction { Contradiction }
 import ./game
 import ./sheet { Mark }
 import ./wording
 
 pub view Status() {
-  <div class="status-strip" role="status">
-    if game.contradiction is some(found) { <Alarm found={found}/> } else { <Progress/> }
+  <div class="status-strip" role="status" tabindex="-1">
+    if game.advice is some(advice) {
+      <Hint advice={advice}/>
+    } else if game.contradiction is some(found) {
+      <Alarm found={found}/>
+    } else {
+      <Progress/>
+    }
   </div>
 }
 
@@ -48,7 +55,30 @@ view Alarm(found: Contradiction) {
   </Message>
 }
 
-type Tone = plain | good | bad
+view Hint(advice: Advice) {
+  <Message
+    tone={:hint}
+    icon={icons.lightbulb}
+    title="Hint."
+    text={if game.is_explained { advice.reasoning } else { advice.nudge }}
+    marks={if game.is_explained { advice.marks } else { [] }}
+  >
+    <button on.click={if game.is_explained { game.follow_hint() } else { game.ask_for_hint() }}>
+      if not game.is_explained {
+        "Explain"
+      } else if advice.hint is :mistake(_) {
+        "Rub it out"
+      } else {
+        "Write it in"
+      }
+    </button>
+    <button class="ghost icon" aria-label="Close the hint" on.click={game.drop_hint()}>
+      <Icon name={icons.x}/>
+    </button>
+  </Message>
+}
+
+type Tone = plain | good | bad | hint
 
 // The children are the message's buttons.
 view Message(

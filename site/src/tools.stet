@@ -41,5 +41,6 @@ pub view Tools() {
     >
       <Icon name={icons.eraser}/>
     </button>
+    <button on.click={game.ask_for_hint()}><Icon name={icons.lightbulb}/>"Hint"</button>
   </div>
 }

@@ -5,7 +5,7 @@ import ./subscribers { subscriber_at }
 import ./trace { Trace, trace }
 import ./wiring { Call, Cord, Jack, Leg }
 
-fn leg_phrase(leg: Leg) -> Text {
+pub fn leg_phrase(leg: Leg) -> Text {
   if leg.is_backward { "backward through {leg.panel.name}" } else { "through {leg.panel.name}" }
 }
 
@@ -18,7 +18,7 @@ pub fn call_sentence(call: Call) -> Text {
 pub fn cord_name(cord: Cord) -> Text { "{cord.panel.name} {cord.input}→{cord.output}" }
 
 // Joins items as in "a, b and c".
-fn listed(items: [Text], conjunction: Str = "and") -> Text {
+pub fn listed(items: [Text], conjunction: Str = "and") -> Text {
   if items.size < 2 { return items.join("") }
   "{items[..items.size - 1].join(", ")} {conjunction} {items[items.size - 1]}"
 }
@@ -40,7 +40,7 @@ pub fn progress_sentence(call: Call, traced: Trace) -> Text {
   }
 }
 
-fn jack_name(jack: Jack) -> Text {
+pub fn jack_name(jack: Jack) -> Text {
   "{jack.leg.panel.name} {if jack.leg.is_backward { "output" } else { "input" }} {jack.socket}"
 }
 
