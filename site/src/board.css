@@ -66,6 +66,14 @@ path { fill: none; stroke-linecap: round; stroke-linejoin: round }
 .reached .portrait { animation: ring 0.12s 0.45s 7 alternate }
 .portrait :global(svg) { width: 18px; height: 18px }
 
+/* When the puzzle is solved, every cord shows and the six bells ring in turn. */
+.solved .cord { opacity: 1 }
+.solved .subscriber { color: var(--lamp) }
+.solved .lamp circle { fill: var(--lamp); filter: drop-shadow(0 0 8px #ffc94d) }
+.solved .lamp text { fill: var(--bakelite) }
+.solved .lamp circle, .solved .lamp text { transition: fill 0.2s calc(var(--turn) * 0.16s) }
+.solved .portrait { animation: ring 0.12s calc(var(--turn) * 0.16s) 11 alternate }
+
 @keyframes flow { from { stroke-dashoffset: 1 } }
 @keyframes pulse { to { filter: drop-shadow(0 0 7px #ffc94d) } }
 @keyframes ring { from { rotate: -16deg } to { rotate: 16deg } }

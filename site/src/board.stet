@@ -23,6 +23,7 @@ pub view Board() {
 
   <svg
     class="board scale-{@scale.name}"
+    class.solved={game.is_solved}
     viewBox="0 0 {@scale.width} {@layout.height()}"
     role="img"
     aria-label="Call {game.selected + 1}. {call_sentence(game.call)}"
@@ -181,7 +182,12 @@ view Ends(layout: Layout, socket: Socket) {
     id="line-{socket}"
     class.calling={socket == game.call.line}
   />
-  <g class="subscriber" class.wanted={socket == game.call.rings} class.reached={is_reached}>
+  <g
+    class="subscriber"
+    style.--turn={socket}
+    class.wanted={socket == game.call.rings}
+    class.reached={is_reached}
+  >
     <Round at={lamp} radius={radius} number={socket} id="lamp-{socket}" class="lamp"/>
     <g transform="translate({lamp.x + radius * 2.6} {lamp.y})">
       <g class="portrait">

@@ -24,6 +24,8 @@ pub var pen = Sign.tick
 pub var selected: Size = 0
 pub live call = @puzzle.calls[@selected]
 pub live traces = @puzzle.calls.map(each => trace(@sheet, each))
+pub live is_solved = @puzzle.is_solved_by(@sheet)
+pub live connected_count = @traces.count(each => each.is_connected())
 pub live traced = @traces[@selected]
 
 live all_contradictions = contradictions(@sheet, @puzzle.calls)
@@ -53,14 +55,17 @@ pub fn select(index: Size) {
   @selected = index
 }
 
-// Goes down the notebook to the next call that doesn't get through yet, and round to the top.
-pub fn select_next_open() {
-  count = @traces.size
-  for distance in 1..count {
-    index = (@selected + distance) % count
-    if not @traces[index].is_connected() { return select(index) }
+// The next call that doesn't get through yet, going down the notebook and round to its top.
+pub fn next_open_call() -> Size? {
+  for distance in 1..@traces.size {
+    index = (@selected + distance) % @traces.size
+    if not @traces[index].is_connected() { return index }
   }
+
+  none
 }
+
+pub fn select_next_open() { select(next_open_call() else return) }
 
 pub fn choose_pen(sign: Sign) { @pen = sign }
 

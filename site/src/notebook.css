@@ -1,5 +1,6 @@
 .notebook {
   --rule: #c9b78f;
+  position: relative;
   padding-block: 0.9rem 1rem;
   color: #33281c;
   background: linear-gradient(90deg, #0000 2.1rem, #c4564566 2.1rem calc(2.1rem + 1px), #0000 0), #f4ead0;
@@ -91,3 +92,25 @@ li { margin: 0; border-bottom: 1px solid var(--rule) }
 }
 
 .leg :global(svg) { width: 0.75rem; height: 0.75rem; stroke-width: 3 }
+
+.stamp {
+  position: absolute;
+  top: 42%;
+  left: 50%;
+  margin: 0;
+  padding: 0.3rem 1.1rem;
+  font: 700 2.1rem var(--font-heading);
+  color: #a92c22;
+  text-transform: uppercase;
+  letter-spacing: 0.06em;
+  white-space: nowrap;
+  background: #f4ead0e6;
+  border: 6px double;
+  border-radius: 8px;
+  translate: -50% -50%;
+  rotate: -11deg;
+  animation: stamp 0.3s 0.7s ease-in backwards;
+  pointer-events: none;
+}
+
+@keyframes stamp { from { scale: 2.4; opacity: 0 } }

@@ -7,12 +7,10 @@ import ./wiring { Call, Leg }
 import ./wording { call_sentence }
 
 pub view Notebook() {
-  live connected = game.traces.count(traced => traced.is_connected())
-
   <section class="notebook" aria-labelledby="notebook-title">
     <header>
       <h2 id="notebook-title">"Test calls"</h2>
-      <span class="tally">"{@connected} of {game.traces.size} get through"</span>
+      <span class="tally">"{game.connected_count} of {game.traces.size} get through"</span>
     </header>
     <div class="headings" aria-hidden="true">
       <span></span><span>"Line"</span><span>"went through"</span><span>"and rang"</span>
@@ -22,6 +20,7 @@ pub view Notebook() {
         <Entry index={index} call={call} traced={game.traces[index]}/>
       }
     </ol>
+    if game.is_solved { <p class="stamp">"All in order"</p> }
   </section>
 }
 

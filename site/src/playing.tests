@@ -67,3 +67,10 @@ pub fn sockets_on(tab: BrowserTab, selector: Str) -> Text {
 pub fn message(tab: BrowserTab) -> Text { tab.texts(css(".message p")).join("") }
 
 pub fn chosen_call(tab: BrowserTab) -> Text { tab.texts(css("[aria-current] .ordinal")).join("") }
+
+// The wiring behind the first notebook. No call uses the last two cords.
+pub const first_answer: [Str] = [
+  "red-6-4", "blue-1-6", "green-4-1", "blue-4-4", "green-1-4", "red-4-6", "red-2-1", "green-5-2",
+  "red-1-3", "blue-6-1", "blue-3-2", "red-3-2", "red-5-5", "green-2-5", "blue-2-5", "green-3-6",
+  "blue-5-3", "green-6-3",
+]

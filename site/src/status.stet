@@ -12,6 +12,10 @@ pub view Status() {
       <Hint advice={advice}/>
     } else if game.contradiction is some(found) {
       <Alarm found={found}/>
+    } else if game.is_solved {
+      <Solved/>
+    } else if game.connected_count == game.traces.size {
+      <LastCords/>
     } else {
       <Progress/>
     }
@@ -33,8 +37,32 @@ view Progress() {
     }
     text={wording.progress_sentence(game.call, game.traced)}
   >
-    <button class.primary={is_connected} on.click={game.select_next_open()}>"Next call"</button>
+    <button
+      class.primary={is_connected}
+      disabled={game.next_open_call() is none}
+      on.click={game.select_next_open()}
+    >
+      "Next call"
+    </button>
   </Message>
+}
+
+view LastCords() {
+  <Message
+    tone={:good}
+    icon={icons.bell_ring}
+    title="Every call gets through."
+    text="The cords that no call used can only go one way. Tick the cells that are left."
+  />
+}
+
+view Solved() {
+  <Message
+    tone={:good}
+    icon={icons.party_popper}
+    title="The switchboard is mapped!"
+    text="You’ve found all eighteen cords, and no other wiring fits these {game.traces.size} calls."
+  />
 }
 
 view Alarm(found: Contradiction) {
@@ -87,7 +115,7 @@ view Message(
   title: Str,
   text: Str,
   marks: [Mark] = [],
-  children: view(),
+  children: view() = view() {},
 ) {
   <div class="message" data-tone={tone.name}>
     <Icon name={icon}/>

@@ -1,5 +1,5 @@
 import test_tabs { css, open_tab }
-import ./playing { cell, cells, chosen_call, click_cells, message, sockets_on }
+import ./playing { cell, cells, chosen_call, click_cells, first_answer, message, sockets_on }
 
 with test_tabs
 
@@ -78,4 +78,25 @@ test "a call with no way between two panels, and a column with no cell left, are
   tab.click("Clear the grids")
   click_cells(tab, ["green-1-6", "green-2-6", "green-3-6", "green-4-6", "green-5-6", "green-6-6"])
   expect message(tab).contains("Every cord is ruled out for green output 6.")
+}
+
+test "the puzzle is solved by its eighteenth cord, and no sooner" {
+  tab = open_tab("/")
+  click_cells(tab, first_answer[..17])
+  expect message(tab).starts_with("Every call gets through.") and not tab.is_visible("All in order")
+  expect tab.texts(css(".tally")) == ["15 of 15 get through"]
+  tab.click(cell("green-6-3"))
+  expect message(tab)
+    == "The switchboard is mapped! You’ve found all eighteen cords, and no other wiring fits these 15 calls."
+  expect tab.is_visible("All in order") and tab.is_disabled("Hint")
+  tab.click("Undo")
+  expect not tab.is_visible("All in order")
+}
+
+test "full grids with two cords swapped aren't a solution" {
+  tab = open_tab("/")
+  click_cells(tab, first_answer)
+  click_cells(tab, ["green-3-3", "green-6-6"])
+  expect tab.texts(css(".count")) == ["6 of 6", "6 of 6", "6 of 6"]
+  expect message(tab).starts_with("Crossed wires! Call 15") and not tab.is_visible("All in order")
 }

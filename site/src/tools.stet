@@ -41,6 +41,8 @@ pub view Tools() {
     >
       <Icon name={icons.eraser}/>
     </button>
-    <button on.click={game.ask_for_hint()}><Icon name={icons.lightbulb}/>"Hint"</button>
+    <button disabled={game.is_solved} on.click={game.ask_for_hint()}>
+      <Icon name={icons.lightbulb}/>"Hint"
+    </button>
   </div>
 }
