@@ -1,18 +1,22 @@
 // The game that's being played, and everything that the player can do to it.
+import storage
 import extra/undo { History }
 import widgets/toasts
 import ./advice { Advice, advice_for }
 import ./contradiction { contradictions }
+import ./progress { Progress }
 import ./setter { Edition, set_puzzle }
 import ./sheet { Mark, Sheet, Sign }
 import ./trace { trace }
-import ./wiring { Cord }
+import ./wiring { Call, Cord }
 import ./wording { unplugged_sentence }
 
-pub var edition = Edition { shift: :day, number: 1 }
+live saved = storage.slot("progress", Progress(), on.outside_change: take_other_tabs_marks())
+
+pub var edition = @saved.value.last_open()
 pub live puzzle = set_puzzle(@edition)
 
-pub var sheet = Sheet.blank()
+pub var sheet = @saved.value.sheet(@edition)
 var history = History<Sheet>.new()
 pub live can_undo = @history.can_undo()
 pub live can_redo = @history.can_redo()
@@ -21,7 +25,7 @@ pub live can_redo = @history.can_redo()
 pub var pen = Sign.tick
 
 // The place in the notebook of the call that's being traced.
-pub var selected: Size = 0
+pub var selected = first_open_call(@puzzle.calls, @sheet)
 pub live call = @puzzle.calls[@selected]
 pub live traces = @puzzle.calls.map(each => trace(@sheet, each))
 pub live is_solved = @puzzle.is_solved_by(@sheet)
@@ -53,6 +57,10 @@ pub fn is_hinted(cord: Cord) -> Bool {
 pub fn select(index: Size) {
   if index != @selected { drop_hint() }
   @selected = index
+}
+
+fn first_open_call(calls: [Call], marked: Sheet) -> Size {
+  calls.find_where(each => not trace(marked, each).is_connected()) else 0
 }
 
 // The next call that doesn't get through yet, going down the notebook and round to its top.
@@ -87,16 +95,31 @@ fn make_move(next: Sheet) {
   if @advice is some(shown) and not shown.outlasts(@sheet, next) { drop_hint() }
   @history.record(@sheet)
   @sheet = next
+  save()
 }
 
 pub fn undo() {
   drop_hint()
-  @history.undo(edit @sheet)
+  if @history.undo(edit @sheet) { save() }
 }
 
 pub fn redo() {
   drop_hint()
-  @history.redo(edit @sheet)
+  if @history.redo(edit @sheet) { save() }
+}
+
+fn save() {
+  (open_edition, marked_sheet) = (@edition, @sheet)
+  @saved.change(progress => progress.keep(open_edition, marked_sheet))
+}
+
+// The history is dropped, since Undo would otherwise erase what the other tab did.
+fn take_other_tabs_marks() {
+  theirs = @saved.value.sheet(@edition)
+  if theirs == @sheet { return }
+  @sheet = theirs
+  @history.clear()
+  drop_hint()
 }
 
 // The first press gives a nudge, and the second gives the reasoning.

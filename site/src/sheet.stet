@@ -1,9 +1,7 @@
 // The player's three grids of ticks and crosses.
-import json { Json }
 import ./wiring { Cord, Jack, Leg, Panel, Socket, Wiring, all_cords, all_jacks, sockets }
 
 pub type Sign = tick | cross
-pub Sign is Json
 
 pub fn Sign.opposite(self) -> Sign {
   if self == :tick { :cross } else { :tick }
@@ -11,7 +9,6 @@ pub fn Sign.opposite(self) -> Sign {
 
 // A tick says that a cord is there, and a cross says that it isn't.
 pub data Mark { cord: Cord, sign: Sign }
-pub Mark is Json
 
 pub fn Mark.is_true_of(self, wiring: Wiring) -> Bool { wiring.has(@cord) == (@sign == :tick) }
 

@@ -1,5 +1,4 @@
 // The hidden wiring of the three panels, and how a call passes through it.
-import json { Json }
 
 pub const socket_count = 6
 pub const max_legs = 4
@@ -16,10 +15,7 @@ pub table Panel | title: Str {
   green         | "Green"
 }
 
-pub Panel is Json
-
 pub data Cord { panel: Panel, input: Socket, output: Socket }
-pub Cord is Json
 
 pub fn all_cords() -> List<Cord> {
   claim every cord: Cord { result.has(cord) }

@@ -1,0 +1,53 @@
+import test_tabs { css, open_tab }
+import ./playing { cell, chosen_call, click_cells, crosses, message, ticks }
+
+test "a sheet is read back as it was kept, and only for its own notebook" (
+  marks: List<Mark>,
+  edition: Edition,
+  other: Edition,
+) {
+  var progress = Progress()
+  progress.keep(edition, Sheet.of(marks))
+  saved = json.decode<Progress>(json.encode(progress))
+  expect saved.sheet(edition) == Sheet.of(marks)
+  expect other == edition or saved.sheet(other) == Sheet.blank()
+}
+
+test "a reload keeps the marks, and goes to the first call that doesn't get through"
+    with test_tabs {
+  tab = open_tab("/")
+  click_cells(tab, ["red-6-4", "blue-1-6", "green-6-6"])
+  tab.click("Undo")
+  tab.right_click(cell("green-2-2"))
+  tab.reload()
+  expect ticks(tab) == ["red-6-4", "blue-1-6"] and crosses(tab) == ["green-2-2"]
+  expect chosen_call(tab) == "3."
+}
+
+test "two tabs share a sheet, and neither can undo the other's work" with test_tabs {
+  (first, second) = (open_tab("/"), open_tab("/"))
+  first.click(cell("red-6-4"))
+  first.click("Hint")
+  second.click(cell("blue-1-6"))
+  expect ticks(first) == ["red-6-4", "blue-1-6"] and ticks(second) == ticks(first)
+  expect first.is_disabled("Undo") and not message(first).starts_with("Hint.")
+}
+
+test "damaged storage doesn't stop the game" with test_tabs {
+  tab = open_tab("/")
+  tab.store(
+    :local,
+    "progress",
+    each("nonsense", `{"sheets":{"day-1":"é?"}}`, `{"recent":[{"shift":"day","number":0}]}`),
+  )
+  tab.reload()
+  tab.click(cell("red-6-4"))
+  expect ticks(tab) == ["red-6-4"]
+}
+
+test "the game goes on when the browser can't save" with test_tabs {
+  tab = open_tab("/")
+  tab.set_storage_full(true)
+  click_cells(tab, ["red-6-4", "blue-1-6"])
+  expect tab.texts(css(".tally")) == ["2 of 15 get through"]
+}
