@@ -20,6 +20,8 @@
 /* Notices appear over the notebook, where they hide nothing that is being worked on. */
 .toasts { --toasts-inset: auto auto 1rem 1rem }
 
+.segmented [aria-pressed=true] { color: var(--bakelite); background: var(--ivory) }
+
 /* Each panel has a bright color for the dark board, and an ink for the notebook's paper. */
 .panel-red { --cord: #f0665a; --ink: #a92c22 }
 .panel-blue { --cord: #62a8f5; --ink: #1f569c }

@@ -20,6 +20,8 @@ header {
 h1 { margin: 0; font: 600 1.65rem/1.15 var(--font-heading); color: var(--brass) }
 hgroup p { margin: 0; font-size: 0.85rem; color: var(--faded) }
 
+.controls { display: flex; flex-wrap: wrap; gap: 0.4rem; align-items: center }
+
 main {
   display: grid;
   grid-template-columns: 26rem minmax(0, 1fr);

@@ -4,6 +4,7 @@ import widgets/tooltips
 import ./board { Board }
 import ./grid { Grid }
 import ./notebook { Notebook }
+import ./picker { Picker }
 import ./status { Status }
 import ./tools { Tools }
 import ./wiring { Panel }
@@ -15,6 +16,7 @@ view Page() {
         <h1>"The Crossed Switchboard"</h1>
         <p>"Three panels, eighteen hidden cords. Work them out from the calls."</p>
       </hgroup>
+      <div class="controls"><Picker/></div>
     </header>
     <main>
       <Notebook/>

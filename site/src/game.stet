@@ -1,11 +1,12 @@
 // The game that's being played, and everything that the player can do to it.
+import router
 import storage
 import extra/undo { History }
 import widgets/toasts
 import ./advice { Advice, advice_for }
 import ./contradiction { contradictions }
 import ./progress { Progress }
-import ./setter { Edition, set_puzzle }
+import ./setter { Edition, Number, Shift, set_puzzle }
 import ./sheet { Mark, Sheet, Sign }
 import ./trace { trace }
 import ./wiring { Call, Cord }
@@ -13,7 +14,7 @@ import ./wording { unplugged_sentence }
 
 live saved = storage.slot("progress", Progress(), on.outside_change: take_other_tabs_marks())
 
-pub var edition = @saved.value.last_open()
+pub var edition = linked_edition() else @saved.value.last_open()
 pub live puzzle = set_puzzle(@edition)
 
 pub var sheet = @saved.value.sheet(@edition)
@@ -74,6 +75,29 @@ pub fn next_open_call() -> Size? {
 }
 
 pub fn select_next_open() { select(next_open_call() else return) }
+
+pub fn address_of(linked: Edition) -> Href { "?shift={linked.shift.name}&notebook={linked.number}" }
+
+fn linked_edition() -> Edition? {
+  shift = try Shift.from_name(try router.query("shift"))
+  number = try (try router.query("notebook")).to_int()
+  Edition { shift, number: try Number.of(number) }
+}
+
+pub fn open(next: Edition) {
+  if next == @edition { return }
+  @edition = next
+  @sheet = @saved.value.sheet(next)
+  @selected = first_open_call(@puzzle.calls, @sheet)
+  @history.clear()
+  drop_hint()
+  @saved.change(progress => progress.note_open(next))
+  router.replace(address_of(next))
+}
+
+pub fn open_shift(shift: Shift) {
+  if shift != @edition.shift { open(@saved.value.last_open_in(shift)) }
+}
 
 pub fn choose_pen(sign: Sign) { @pen = sign }
 

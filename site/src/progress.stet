@@ -1,6 +1,6 @@
 // What's kept in the browser between visits: each notebook's marks, and where the player left off.
 import json { Json }
-import ./setter { Edition }
+import ./setter { Edition, Shift }
 import ./sheet { Mark, Sheet }
 import ./wiring { all_cords }
 
@@ -16,6 +16,10 @@ pub fn Progress.new() -> Progress { Progress {} }
 
 pub fn Progress.last_open(self) -> Edition {
   @recent.last() else Edition { shift: :day, number: 1 }
+}
+
+pub fn Progress.last_open_in(self, shift: Shift) -> Edition {
+  @recent.first_where(edition => edition.shift == shift) else Edition { shift, number: 1 }
 }
 
 pub fn Progress.note_open(edit self, edition: Edition) {

@@ -25,6 +25,10 @@ pub type Number = Int where 1 <= it <= last_number
 pub data Edition { shift: Shift, number: Number }
 pub Edition is Json
 
+pub fn Edition.plus(self, count: Int) -> Edition? {
+  Edition { shift: @shift, number: try Number.of(@number + count) }
+}
+
 // The most calls that may be left half traced at once, waiting for a later call to unlock them.
 const max_waiting = 4
 const candidates_per_call = 10

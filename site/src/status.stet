@@ -3,6 +3,7 @@ import icons { Drawing, Icon }
 import ./advice { Advice }
 import ./contradiction { Contradiction }
 import ./game
+import ./setter { Shift }
 import ./sheet { Mark }
 import ./wording
 
@@ -62,7 +63,14 @@ view Solved() {
     icon={icons.party_popper}
     title="The switchboard is mapped!"
     text="You’ve found all eighteen cords, and no other wiring fits these {game.traces.size} calls."
-  />
+  >
+    if Shift.all.get(Int(game.edition.shift) + 1) is some(harder) {
+      <button on.click={game.open_shift(harder)}>"Try the {harder.name} shift"</button>
+    }
+    if game.edition.plus(1) is some(next) {
+      <button class="primary" on.click={game.open(next)}>"Play No. {next.number}"</button>
+    }
+  </Message>
 }
 
 view Alarm(found: Contradiction) {

@@ -1,6 +1,5 @@
 .tools { display: flex; gap: 0.4rem; align-items: center }
 small { flex: 1; padding-left: 0.4rem; color: var(--faded) }
-.segmented [aria-pressed=true] { color: var(--bakelite); background: var(--ivory) }
 
 @media (hover: none), (max-width: 40rem) {
   small { visibility: hidden; width: 0; height: 0; padding: 0 }

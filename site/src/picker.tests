@@ -1,0 +1,78 @@
+import test_tabs { BrowserTab, css, open_tab }
+import ./playing { cell, chosen_call, click_cells, first_answer, message, ticks }
+
+with test_tabs
+
+fn open_notebook(tab: BrowserTab) -> Text {
+  tab.texts(css("[aria-label=Shift] [aria-pressed=true], .edition")).join(" ")
+}
+
+test "each notebook has its own calls, marks and history" {
+  tab = open_tab("/")
+  tab.click(cell("red-6-4"))
+  tab.click(css("#call-15"))
+  tab.click("Evening")
+  expect tab.count(css(".entry")) == 12 and chosen_call(tab) == "1."
+  expect tab.texts(css("#call-1 .backward")) == ["green"]
+  expect ticks(tab).is_empty() and tab.is_disabled("Undo")
+  tab.click("Day")
+  expect ticks(tab) == ["red-6-4"]
+}
+
+test "each shift remembers its notebook, and a new visit opens the latest" {
+  tab = open_tab("/")
+  expect tab.is_disabled("Previous notebook")
+  for label in ["Next notebook", "Next notebook", "Night", "Next notebook", "Day"] {
+    tab.click(label)
+  }
+
+  expect open_notebook(tab) == "Day No. 3" and tab.address() == "/?shift=day&notebook=3"
+  tab.click("Night")
+  expect open_notebook(open_tab("/")) == "Night No. 2"
+}
+
+test "a copied link opens the same puzzle for a friend, without the marks" {
+  tab = open_tab("/?shift=night&notebook=9999")
+  expect tab.is_disabled("Next notebook")
+  tab.click(cell("red-1-1"))
+  tab.click("Copy a link to this puzzle")
+  (site, query) = (tab.copied() else "").cut('?')
+  expect site.starts_with("http") and query == "shift=night&notebook=9999"
+  friend = open_tab("/?{query else ""}", browser: "friend")
+  expect friend.texts(css(".entry")) == tab.texts(css(".entry")) and ticks(friend).is_empty()
+}
+
+test "a link that names no notebook opens the first" {
+  query =
+    each("shift=dawn&notebook=2", "shift=night&notebook=0", "shift=night&notebook=x", "notebook=2")
+  expect open_notebook(open_tab("/?{query}")) == "Day No. 1"
+}
+
+test "a tab's history survives moves in another notebook" {
+  (day, night) = (open_tab("/"), open_tab("/?shift=night&notebook=1"))
+  day.click(cell("red-6-4"))
+  night.click(cell("blue-1-1"))
+  expect ticks(day) == ["red-6-4"] and not day.is_disabled("Undo")
+}
+
+test "a solved notebook leads on to the next" {
+  tab = open_tab("/")
+  click_cells(tab, first_answer)
+  tab.click("Play No. 2")
+  expect open_notebook(tab) == "Day No. 2" and ticks(tab).is_empty()
+  tab.click("Previous notebook")
+  tab.click("Try the evening shift")
+  expect open_notebook(tab) == "Evening No. 1"
+}
+
+test "the hints alone solve the night shift" {
+  set_time_limit(2m)
+  tab = open_tab("/?shift=night&notebook=1")
+  while not tab.is_disabled("Hint") {
+    for label in ["Hint", "Explain", "Write it in"] { tab.click(label) }
+    expect not message(tab).starts_with("Crossed wires!")
+  }
+
+  expect ticks(tab)[..6] == ["red-1-6", "red-2-2", "red-3-5", "red-4-3", "red-5-1", "red-6-4"]
+  expect tab.is_visible("All in order")
+}
