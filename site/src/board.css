@@ -10,27 +10,12 @@
 
 .scale-narrow { --cord-width: 4.5px }
 
-text { text-anchor: middle; dominant-baseline: central }
+.board :global(text) { text-anchor: middle; dominant-baseline: central }
 path { fill: none; stroke-linecap: round; stroke-linejoin: round }
 
 .wire { stroke: var(--old-brass); stroke-width: 2 }
-.plate { fill: var(--bakelite); stroke: color-mix(in srgb, var(--cord) 55%, #000); stroke-width: 1.5 }
-.caption { font: italic 13px var(--font-heading); fill: var(--faded) }
-.name { font: 600 16px var(--font-heading); fill: var(--cord) }
-.backward { font-style: italic; font-weight: 400; fill: var(--ivory) }
-.scale-narrow .name { font-size: 14px }
-.scale-narrow .caption { font-size: 12px }
-
-.cord { opacity: 0.42; transition: opacity 0.25s }
-.cord.used { opacity: 1 }
-.shadow { stroke: #000; stroke-width: calc(var(--cord-width) + 3px) }
-.cloth { stroke: var(--cord); stroke-width: var(--cord-width) }
-.used .cloth { stroke-width: calc(var(--cord-width) + 2px) }
-.braid { stroke: #0005; stroke-width: var(--cord-width); stroke-dasharray: 1.5 3.5; stroke-linecap: butt }
-.cord.blamed { opacity: 1 }
-.blamed .shadow { stroke: var(--fault); stroke-width: calc(var(--cord-width) + 8px) }
-.crossed { stroke: var(--fault); stroke-width: 3; stroke-dasharray: 7 8 }
-.possible { stroke: var(--cord); stroke-width: 2.2; stroke-dasharray: 0.1 5.5 }
+.board :global(.caption) { font: italic 13px var(--font-heading); fill: var(--faded) }
+.scale-narrow :global(.caption) { font-size: 12px }
 
 .current {
   stroke: var(--lamp);
@@ -62,12 +47,11 @@ path { fill: none; stroke-linecap: round; stroke-linejoin: round }
 .subscriber { color: var(--faded) }
 .subscriber.wanted { color: var(--lamp) }
 .subscriber.reached:not(.wanted) { --lamp: var(--fault); color: var(--fault) }
-.who { font: 17px var(--font-heading); fill: currentColor; text-anchor: start }
+.board .who { font: 17px var(--font-heading); fill: currentColor; text-anchor: start }
 .reached .portrait { animation: ring 0.12s 0.45s 7 alternate }
 .portrait :global(svg) { width: 18px; height: 18px }
 
-/* When the puzzle is solved, every cord shows and the six bells ring in turn. */
-.solved .cord { opacity: 1 }
+/* When the puzzle is solved, the six bells ring in turn. */
 .solved .subscriber { color: var(--lamp) }
 .solved .lamp circle { fill: var(--lamp); filter: drop-shadow(0 0 8px #ffc94d) }
 .solved .lamp text { fill: var(--bakelite) }

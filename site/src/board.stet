@@ -1,9 +1,10 @@
 // Draws the chosen call as it passes through its panels, lit as far as the ticked cords take it.
 import icons { Icon }
 import ./game
-import ./layout { Layout, Point, Scale, cord_path }
+import ./layout { Layout, Point, Scale }
+import ./plate { Plate }
 import ./subscribers { subscriber_at }
-import ./wiring { Cord, Leg, Socket, sockets }
+import ./wiring { Leg, Socket, sockets }
 import ./wording { call_sentence }
 
 fn scale_for_window() -> Scale {
@@ -44,95 +45,8 @@ view Wires(layout: Layout) {
     (line, lamp) = (layout.line(socket), layout.lamp(socket))
     <line class="wire" x1={line.x} y1={line.y} x2={lamp.x} y2={lamp.y}/>
   }
-  <text class="caption" x={layout.line(1).x} y={caption_y(layout)}>"line"</text>
-  <text class="caption" x={layout.lamp(1).x} y={caption_y(layout)}>"rings"</text>
-}
-
-fn caption_y(layout: Layout) -> F64 { layout.row(1) - layout.scale.radius * 1.9 }
-
-view Plate(layout: Layout, index: Size, leg: Leg) {
-  is_in_gap = game.traced.is_in_gap(index)
-  (center, width) = (layout.center(index), layout.panel_width())
-
-  <g id="leg-{index + 1}" class="panel-{leg.panel.name}">
-    <rect
-      class="plate"
-      x={center - width / 2.0}
-      y="7"
-      width={width}
-      height={layout.height() - 14.0}
-      rx="7"
-    />
-    <text class="name" x={center} y={(caption_y(layout) + 4.0) / 2.0}>
-      {leg.panel.title}
-      if leg.is_backward {
-        <tspan class="backward">
-          if layout.scale == :wide { " backward" } else { " ↩" }
-        </tspan>
-      }
-    </text>
-    <text class="caption" x={layout.entry(index, 1).x} y={caption_y(layout)}>
-      if leg.is_backward { "out" } else { "in" }
-    </text>
-    <text class="caption" x={layout.exit(index, 1).x} y={caption_y(layout)}>
-      if leg.is_backward { "in" } else { "out" }
-    </text>
-    for from in sockets {
-      to = game.sheet.follow(leg, from) else continue
-      path = cord_path(layout.entry(index, from), layout.exit(index, to))
-      is_used = game.traced.hops.any(hop => hop.index == index and hop.from == from)
-      <g
-        id="cord-{index + 1}-{from}"
-        class="cord"
-        class.used={is_used}
-        class.blamed={(is_used or is_in_gap) and is_to_blame(leg.cord(from, to))}
-      >
-        <path class="shadow" d={path}/>
-        <path class="cloth" d={path}/>
-        <path class="braid" d={path}/>
-      </g>
-    }
-    <Possibilities layout={layout} index={index}/>
-    if is_in_gap {
-      <BlamedCrosses layout={layout} index={index} leg={leg}/>
-    }
-  </g>
-}
-
-// The drawing only marks the cords that stand in the way of the call that it shows.
-fn is_to_blame(cord: Cord) -> Bool { game.is_contradicted(game.selected) and game.is_blamed(cord) }
-
-view BlamedCrosses(layout: Layout, index: Size, leg: Leg) {
-  for from in sockets {
-    for to in sockets {
-      cord = leg.cord(from, to)
-      if game.sheet.sign_at(cord) == :cross and is_to_blame(cord) {
-        <path class="crossed" d={cord_path(layout.entry(index, from), layout.exit(index, to))}/>
-      }
-    }
-  }
-}
-
-// In a gap of two legs, dotted lines show each cord that the sheet still allows.
-view Possibilities(layout: Layout, index: Size) {
-  if game.traced.gap() != 2 { return }
-
-  span = game.traced.span(game.call)
-
-  for middle in sockets {
-    if index == game.traced.start and game.sheet.allows(span.cord_into(middle)) {
-      <path
-        class="possible"
-        d={cord_path(layout.entry(index, span.from), layout.exit(index, middle))}
-      />
-    }
-    if index == game.traced.start + 1 and game.sheet.allows(span.cord_out_of(middle)) {
-      <path
-        class="possible"
-        d={cord_path(layout.entry(index, middle), layout.exit(index, span.to))}
-      />
-    }
-  }
+  <text class="caption" x={layout.line(1).x} y={layout.caption_row()}>"line"</text>
+  <text class="caption" x={layout.lamp(1).x} y={layout.caption_row()}>"rings"</text>
 }
 
 // A path's key is its shape, so the light runs along it afresh whenever the trace changes.

@@ -19,6 +19,8 @@ pub fn Layout.height(self) -> F64 { @row(6) + @scale.pitch * 0.9 }
 
 pub fn Layout.row(self, socket: Socket) -> F64 { @scale.top + @scale.pitch * F64(socket - 1) }
 
+pub fn Layout.caption_row(self) -> F64 { @row(1) - 1.9 * @scale.radius }
+
 pub fn Layout.line(self, socket: Socket) -> Point { Point { x: @scale.margin, y: @row(socket) } }
 
 pub fn Layout.lamp(self, socket: Socket) -> Point {
@@ -58,6 +60,10 @@ fn curve(from: Point, to: Point) -> Text {
 }
 
 pub fn cord_path(from: Point, to: Point) -> Text { "M{from.in_path()} {curve(from, to)}" }
+
+pub fn Layout.path_across(self, index: Size, from: Socket, to: Socket) -> Text {
+  cord_path(@entry(index, from), @exit(index, to))
+}
 
 // The way that the current takes from the caller's line, as far as it gets.
 pub fn Layout.path_ahead(self, call: Call, traced: Trace) -> Text {
