@@ -31,3 +31,10 @@ main {
 
 .desk { display: grid; gap: 0.65rem; grid-template-columns: minmax(0, 1fr) }
 .grids { display: grid; grid-template-columns: repeat(auto-fit, minmax(13rem, 1fr)); gap: 0.75rem }
+
+/* On a small screen everything is in one column. */
+@media (max-width: 68rem) {
+  .exchange { padding: 0.6rem 0.6rem 0 }
+  main { display: flex; flex-direction: column; gap: 0.75rem; align-items: stretch }
+  .desk { order: -1 }
+}

@@ -2,6 +2,7 @@
 import widgets/toasts
 import widgets/tooltips
 import ./board { Board }
+import ./game
 import ./grid { Grid }
 import ./notebook { Notebook }
 import ./picker { Picker }
@@ -21,7 +22,8 @@ view Page() {
     <main>
       <Notebook/>
       <div class="desk">
-        <Board/>
+        // A cord that's in hand belongs to one call, so the drawing starts afresh for each.
+        <Board key={(game.edition, game.selected)}/>
         <Status/>
         <div class="grids">
           for panel in Panel.all { <Grid panel={panel}/> }

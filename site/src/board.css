@@ -6,6 +6,7 @@
   border-radius: 10px;
   box-shadow: 0 0 0 1px #000, 0 0 0 2px #8d6f3a88, inset 0 2px 18px #000a, 0 8px 20px #0008;
   user-select: none;
+  touch-action: none;
 }
 
 .scale-narrow { --cord-width: 4.5px }
@@ -26,11 +27,15 @@ path { fill: none; stroke-linecap: round; stroke-linejoin: round }
   pointer-events: none;
 }
 
+.loose { stroke: var(--cord); stroke-width: var(--cord-width); filter: drop-shadow(0 3px 2px #000) }
+
+.sockets .round { cursor: grab }
 .round circle { fill: #0a0806; stroke: var(--old-brass); stroke-width: 2 }
 .round text { font: 700 13px var(--font-sans); fill: var(--faded) }
 .scale-narrow .round text { font-size: 12px }
 .plugged circle { fill: color-mix(in srgb, var(--cord) 45%, #000); stroke: var(--brass) }
 .plugged text { fill: #fff }
+.offered circle { stroke: var(--cord); stroke-width: 3 }
 
 .waiting circle, .wanted .lamp circle { stroke: var(--lamp); stroke-width: 3 }
 .waiting circle { animation: pulse 1.1s ease-in-out infinite alternate }

@@ -1,7 +1,8 @@
 // Draws the chosen call as it passes through its panels, lit as far as the ticked cords take it.
 import icons { Icon }
 import ./game
-import ./layout { Layout, Point, Scale }
+import ./hand { Plug, cord_between, plug_near }
+import ./layout { Layout, Point, Scale, cord_path }
 import ./plate { Plate }
 import ./subscribers { subscriber_at }
 import ./wiring { Leg, Socket, sockets }
@@ -14,6 +15,30 @@ fn scale_for_window() -> Scale {
 pub view Board() {
   var scale = scale_for_window()
   live layout = Layout { scale: @scale, leg_count: game.call.legs.size }
+
+  // The socket that a loose cord hangs from, and where its other end is.
+  var held: Plug? = none
+  var pointer = Point { x: 0.0, y: 0.0 }
+
+  fn press(event: PointerEvent) {
+    @pointer = @layout.point_at(event)
+    target = if event.button == 0 { plug_near(@layout, @pointer) } else { none }
+    @held = if target == @held or plug_into(target) { none } else { target }
+  }
+
+  // Letting go on the socket where the cord was picked up keeps it in hand, for a second press.
+  fn release(event: PointerEvent) {
+    target = plug_near(@layout, @layout.point_at(event))
+    if target == @held { return }
+    _ = plug_into(target)
+    @held = none
+  }
+
+  fn plug_into(target: Plug?) -> Bool {
+    (some(from), some(to)) = (@held, target) else return false
+    game.plug(cord_between(game.call, from, to) else return false)
+    true
+  }
 
   task follow_window {
     loop {
@@ -28,12 +53,23 @@ pub view Board() {
     viewBox="0 0 {@scale.width} {@layout.height()}"
     role="img"
     aria-label="Call {game.selected + 1}. {call_sentence(game.call)}"
+    on.pointerdown={press(event)}
+    on.pointermove={if @held is not none { @pointer = @layout.point_at(event) }}
+    on.pointerup={release(event)}
+    on.pointercancel={@held = none}
+    on.pointerleave={if not event.touch and not event.pen { @held = none }}
   >
     <Wires layout={@layout}/>
     for index, leg in game.call.legs key index { <Plate layout={@layout} index={index} leg={leg}/> }
-    <Current layout={@layout} key={game.selected}/>
+    <Current layout={@layout}/>
+    if @held is some(plug) {
+      <path
+        class="loose panel-{game.call.legs[plug.index].panel.name}"
+        d={cord_path(plug.place_in(@layout), @pointer)}
+      />
+    }
     for index, leg in game.call.legs key index {
-      <Sockets layout={@layout} index={index} leg={leg}/>
+      <Sockets layout={@layout} index={index} leg={leg} held={@held}/>
     }
     for socket in sockets { <Ends layout={@layout} socket={socket}/> }
   </svg>
@@ -59,16 +95,18 @@ view Current(layout: Layout) {
   }
 }
 
-view Sockets(layout: Layout, index: Size, leg: Leg) {
+view Sockets(layout: Layout, index: Size, leg: Leg, held: Plug?) {
+  grip = if held?.index == index { held } else { none }
   traced = game.traced
 
-  <g class="panel-{leg.panel.name}">
+  <g class="sockets panel-{leg.panel.name}">
     for socket in sockets {
       <Round
         at={layout.entry(index, socket)}
         radius={layout.scale.radius}
         number={socket}
         id="entry-{index + 1}-{socket}"
+        class.offered={grip?.is_entry == false}
         class.plugged={game.sheet.follow(leg, socket) is not none}
         class.waiting={index == traced.start and socket == traced.from}
       />
@@ -77,6 +115,7 @@ view Sockets(layout: Layout, index: Size, leg: Leg) {
         radius={layout.scale.radius}
         number={socket}
         id="exit-{index + 1}-{socket}"
+        class.offered={grip?.is_entry == true}
         class.plugged={game.sheet.follow(leg.reversed(), socket) is not none}
         class.waiting={traced.gap() > 0 and index + 1 == traced.end and socket == traced.to}
       />

@@ -112,6 +112,10 @@ pub fn toggle(mark: Mark) {
   make_move(next)
 }
 
+pub fn plug(cord: Cord) {
+  if not @sheet.is_ticked(cord) { toggle(Mark { cord, sign: :tick }) }
+}
+
 pub fn clear() { make_move(Sheet.blank()) }
 
 fn make_move(next: Sheet) {

@@ -5,6 +5,8 @@ import ./wiring { Call, Socket }
 
 pub data Point { x: F64, y: F64 }
 
+pub fn Point.distance_to(self, other: Point) -> F64 { (@x - other.x).hypot(@y - other.y) }
+
 // A phone gets a smaller drawing with the same size of text, and no room for names.
 pub table Scale | width: F64 | top: F64 | pitch: F64 | radius: F64 | margin: F64 | names: F64 {
   wide          | 820.0      | 66.0     | 38.0       | 12.0        | 34.0        | 122.0
@@ -16,6 +18,15 @@ const widest_panel = 270.0
 pub data Layout { scale: Scale, leg_count: Size }
 
 pub fn Layout.height(self) -> F64 { @row(6) + @scale.pitch * 0.9 }
+
+// Turns a place on the drawing's element into a place in the drawing, which is centered in it.
+pub fn Layout.point_at(self, event: PointerEvent) -> Point {
+  zoom = min(event.width / @scale.width, event.height / @height())
+  Point {
+    x: (event.x - event.width / 2.0) / zoom + @scale.width / 2.0,
+    y: (event.y - event.height / 2.0) / zoom + @height() / 2.0,
+  }
+}
 
 pub fn Layout.row(self, socket: Socket) -> F64 { @scale.top + @scale.pitch * F64(socket - 1) }
 

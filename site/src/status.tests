@@ -10,7 +10,8 @@ test "the strip says how much of a call is missing" {
   tab.click(cell("red-2-1"))
   expect message(tab).starts_with("Call 7. Two cords are missing")
   tab.click(cell("blue-4-4"))
-  expect message(tab).starts_with("Call 7. One cord is missing. Tick the cell of the green grid")
+  expect message(tab)
+    == "Call 7. One cord is missing. Drag it between the two glowing sockets, or tick its cell in the green grid."
   expect tab.texts(css("#call-7 .traced")) == ["red", "blue"]
   tab.click(cell("green-1-4"))
   expect message(tab)

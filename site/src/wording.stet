@@ -33,7 +33,7 @@ pub fn progress_sentence(call: Call, traced: Trace) -> Text {
     0 => "The {subscriber_at(traced.from).name} picks up: “{subscriber_at(traced.from).greeting}”"
     1 => {
       panel = call.legs[traced.start].panel.name
-      "One cord is missing. Tick the cell of the {panel} grid that joins the two glowing sockets."
+      "One cord is missing. Drag it between the two glowing sockets, or tick its cell in the {panel} grid."
     }
     2 => "Two cords are missing, and they must meet at the same number. The dotted lines show where each could still go."
     else => "{traced.gap()} legs are still dark. Other calls will have to light some of them first."
