@@ -1,9 +1,12 @@
 // The Crossed Switchboard: deduce how three telephone panels are wired, from a notebook of calls.
+import icons { Icon }
+import widgets/shortcuts
 import widgets/toasts
 import widgets/tooltips
 import ./board { Board }
 import ./game
 import ./grid { Grid }
+import ./help { Help }
 import ./notebook { Notebook }
 import ./picker { Picker }
 import ./status { Status }
@@ -11,13 +14,23 @@ import ./tools { Tools }
 import ./wiring { Panel }
 
 view Page() {
-  <div class="exchange dark">
+  var listener = shortcuts.Listener()
+
+  <div
+    class="exchange dark"
+    on.keydown={if @listener.press(event, help.commands) is some(command) { help.run(command) }}
+  >
     <header>
       <hgroup>
         <h1>"The Crossed Switchboard"</h1>
         <p>"Three panels, eighteen hidden cords. Work them out from the calls."</p>
       </hgroup>
-      <div class="controls"><Picker/></div>
+      <div class="controls">
+        <Picker/>
+        <button class="ghost" aria-label="How to play" on.click={help.open()}>
+          <Icon name={icons.circle_question_mark}/><span class="wide-only">"How to play"</span>
+        </button>
+      </div>
     </header>
     <main>
       <Notebook/>
@@ -31,6 +44,7 @@ view Page() {
         <Tools/>
       </div>
     </main>
+    <Help/>
     <toasts.ToastList/>
     <tooltips.Tooltips/>
   </div>

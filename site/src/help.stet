@@ -1,0 +1,99 @@
+// The dialog that explains the game, and the keyboard shortcuts that it lists.
+import widgets/dialog
+import widgets/shortcuts { Command }
+import ./game
+
+pub type Action = next_call | previous_call | swap_pen | hint | undo | redo | help
+
+pub const commands: List<Command<Action>> = [
+  Command { id: :next_call, label: "Trace the call below", keys: "j" },
+  Command { id: :previous_call, label: "Trace the call above", keys: "k" },
+  Command { id: :swap_pen, label: "Swap pens", keys: "p" },
+  Command { id: :hint, label: "Ask for a hint", keys: "h" },
+  Command { id: :undo, label: "Undo", keys: "mod+z" },
+  Command { id: :redo, label: "Redo", keys: "mod+shift+z" },
+  Command { id: :help, label: "How to play", keys: "?" },
+]
+
+pub var is_open = false
+
+pub fn open() { @is_open = true }
+
+pub fn run(command: Action) {
+  match command {
+    :next_call => game.select(min(game.selected + 1, game.traces.size - 1))
+    :previous_call => game.select(max(game.selected - 1, 0))
+    :swap_pen => game.choose_pen(game.pen.opposite())
+    :hint => game.ask_for_hint()
+    :undo => game.undo()
+    :redo => game.redo()
+    :help => open()
+  }
+}
+
+pub view Help() {
+  if not @is_open { return }
+  <dialog.Dialog class="help" aria-labelledby="help-title" on.close={@is_open = false}>
+    <h2 id="help-title" tabindex="-1" autofocus>"How to play"</h2>
+    <p>
+      "Inside each panel, six hidden cords join its six inputs to its six outputs, one to one. "
+      "The wiring never changes. Find all eighteen cords from the calls in the notebook."
+    </p>
+    <Example/>
+    <ol>
+      <li>
+        <strong>"Trace a call."</strong>
+        " It leaves one panel and enters the next at the same number. "
+        "Going backward, it enters at an output and leaves by an input."
+      </li>
+      <li>
+        <strong>"Tick what must be."</strong>
+        " If only one of a call’s cords is missing, it has to close the gap. "
+        "Tick its cell, or drag it into place on the drawing."
+      </li>
+      <li>
+        <strong>"Cross what can’t be."</strong>
+        " On the later shifts, two missing cords must meet at one number. "
+        "If either can’t use a number, cross that number out for the other."
+      </li>
+    </ol>
+    <p>
+      "You never need to guess. Each call tells you something once you’ve used those above it, "
+      "and on the later shifts it pays to go back to the unfinished ones."
+    </p>
+    <details>
+      <summary>"Keyboard"</summary>
+      <p>"In a grid, the arrow keys move, T ticks and X crosses."</p>
+      <shortcuts.Sheet commands={commands}/>
+    </details>
+    <footer>
+      <button class="primary" on.click={@is_open = false}>"To the switchboard"</button>
+    </footer>
+  </dialog.Dialog>
+}
+
+view Example() {
+  <figure>
+    <svg viewBox="0 0 440 96" aria-hidden="true">
+      <g class="panel-red">
+        <rect x="70" y="4" width="130" height="88" rx="7"/>
+        <path class="known" d="M90 28C135 34 135 76 180 68"/>
+      </g>
+      <g class="panel-blue">
+        <rect x="220" y="4" width="130" height="88" rx="7"/>
+        <path class="missing" d="M240 68C285 76 285 34 330 28"/>
+      </g>
+      <path class="wire" d="M50 28H90M180 68H240M330 28H370"/>
+      <text x="26" y="28">"line 2"</text>
+      <text x="395" y="28">"baker"</text>
+      for (x, y, number) in [(90, 28, 2), (180, 68, 5), (240, 68, 5), (330, 28, 2)] key x {
+        <circle cx={x} cy={y} r="12"/>
+        <text x={x} y={y}>"{number}"</text>
+      }
+    </svg>
+    <figcaption>
+      "Line 2 went through red and then blue, and rang the baker, who is number 2. "
+      "If you know red 2→5, you can tick blue 5→2."
+    </figcaption>
+  </figure>
+}
