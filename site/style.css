@@ -17,6 +17,11 @@
   --hint: #dcc4ff;
 }
 
+/* Whatever gets the focus is scrolled clear of the drawing and the tools. */
+@media (max-width: 70rem) and (min-height: 36rem) {
+  html { scroll-padding-block: 38vh 8rem }
+}
+
 /* Notices appear over the notebook, where they hide nothing that is being worked on. */
 .toasts { --toasts-inset: auto auto 1rem 1rem }
 

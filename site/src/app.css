@@ -24,7 +24,7 @@ hgroup p { margin: 0; font-size: 0.85rem; color: var(--faded) }
 
 main {
   display: grid;
-  grid-template-columns: 26rem minmax(0, 1fr);
+  grid-template-columns: 27rem minmax(0, 1fr);
   gap: 1.4rem;
   align-items: start;
 }
@@ -32,9 +32,29 @@ main {
 .desk { display: grid; gap: 0.65rem; grid-template-columns: minmax(0, 1fr) }
 .grids { display: grid; grid-template-columns: repeat(auto-fit, minmax(13rem, 1fr)); gap: 0.75rem }
 
-/* On a small screen everything is in one column. */
-@media (max-width: 68rem) {
+@media (max-height: 46rem) and (min-width: 40rem) {
+  hgroup p { display: none }
+}
+
+/* On a small screen everything is in one column. The message goes near the end, so that the grids
+   don't move under a finger when its length changes. */
+@media (max-width: 70rem) {
   .exchange { padding: 0.6rem 0.6rem 0 }
   main { display: flex; flex-direction: column; gap: 0.75rem; align-items: stretch }
-  .desk { order: -1 }
+  .desk { display: contents }
+  .drawing, .grids { order: -1 }
+}
+
+/* If there's room, the drawing and the tools stay in view while the grids and the calls scroll. */
+@media (max-width: 70rem) and (min-height: 36rem) {
+  .drawing, .says, .does { position: sticky; z-index: 2; margin-inline: -0.6rem; background: #261911 }
+  .drawing { top: 0; padding: 0.3rem 0.6rem }
+  .says { bottom: 3.2rem; margin-bottom: -0.75rem; padding: 0.3rem 0.6rem 0 }
+  .does { bottom: 0; display: grid; grid-template-columns: minmax(0, 1fr); height: 3.25rem; padding-inline: 0.6rem }
+}
+
+@media (max-width: 40rem) {
+  h1 { font-size: 1.4rem }
+  hgroup p { display: none }
+  .controls { flex: 1; gap: 0; justify-content: space-between }
 }

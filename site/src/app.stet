@@ -36,12 +36,12 @@ view Page() {
       <Notebook/>
       <div class="desk">
         // A cord that's in hand belongs to one call, so the drawing starts afresh for each.
-        <Board key={(game.edition, game.selected)}/>
-        <Status/>
+        <div class="drawing"><Board key={(game.edition, game.selected)}/></div>
+        <div class="says"><Status/></div>
         <div class="grids">
           for panel in Panel.all { <Grid panel={panel}/> }
         </div>
-        <Tools/>
+        <div class="does"><Tools/></div>
       </div>
     </main>
     <Help/>

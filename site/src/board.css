@@ -2,6 +2,7 @@
   --cord-width: 6px;
   display: block;
   width: 100%;
+  max-height: max(11.5rem, min(38vh, 100vh - 28rem));
   background: linear-gradient(#3a2617, #2a1a0f);
   border-radius: 10px;
   box-shadow: 0 0 0 1px #000, 0 0 0 2px #8d6f3a88, inset 0 2px 18px #000a, 0 8px 20px #0008;

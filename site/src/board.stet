@@ -9,7 +9,8 @@ import ./wiring { Leg, Socket, sockets }
 import ./wording { call_sentence }
 
 fn scale_for_window() -> Scale {
-  if Window.size().0 < 640 { :narrow } else { :wide }
+  (width, height) = Window.size()
+  if width < 640 { :narrow } else if height < 740 { :low } else { :wide }
 }
 
 pub view Board() {
@@ -146,7 +147,7 @@ view Ends(layout: Layout, socket: Socket) {
       <g class="portrait">
         <Icon name={subscriber.icon} x="-9" y="-9" width="18" height="18"/>
       </g>
-      if layout.scale == :wide { <text class="who" x="17">{subscriber.name}</text> }
+      if layout.scale != :narrow { <text class="who" x="17">{subscriber.name}</text> }
     </g>
   </g>
 }

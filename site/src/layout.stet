@@ -7,9 +7,10 @@ pub data Point { x: F64, y: F64 }
 
 pub fn Point.distance_to(self, other: Point) -> F64 { (@x - other.x).hypot(@y - other.y) }
 
-// A phone gets a smaller drawing with the same size of text, and no room for names.
+// A short window or a phone gets a tighter drawing, so that its text needn't shrink.
 pub table Scale | width: F64 | top: F64 | pitch: F64 | radius: F64 | margin: F64 | names: F64 {
   wide          | 820.0      | 66.0     | 38.0       | 12.0        | 34.0        | 122.0
+  low           | 880.0      | 54.0     | 27.0       | 10.5        | 34.0        | 122.0
   narrow        | 380.0      | 54.0     | 27.0       | 9.5         | 17.0        | 42.0
 }
 

@@ -67,8 +67,8 @@ li { margin: 0; border-bottom: 1px solid var(--rule) }
   border-radius: 50%;
 }
 
-.connected { display: grid; color: #8a5a12 }
-.contradicted { display: grid; color: #b53d00 }
+.connected { display: grid; font-size: 0.9rem; color: #8a5a12 }
+.contradicted { display: grid; font-size: 0.9rem; color: #b53d00 }
 .legs { display: flex; gap: 2px }
 .rings { display: flex; gap: 0.3rem; align-items: center; font: 1rem var(--font-heading) }
 
@@ -114,3 +114,20 @@ li { margin: 0; border-bottom: 1px solid var(--rule) }
 }
 
 @keyframes stamp { from { scale: 2.4; opacity: 0 } }
+
+@media (max-width: 30rem) {
+  .headings, .entry { grid-template-columns: 1.9rem 1.7rem 1fr 4.4rem 1rem; gap: 0.1rem; padding-right: 0.25rem }
+  .rings { gap: 0.2rem; font-size: 0.92rem }
+  .legs { flex-wrap: wrap; gap: 1px }
+  .leg { height: 1.1rem; padding-inline: 0.25rem 0.45rem; font-size: 0.7rem }
+  .leg.backward { padding-inline: 0.25rem 0.15rem }
+}
+
+/* On a tablet the notebook lies open at two pages. */
+@media (min-width: 50rem) and (max-width: 70rem) {
+  .notebook { background: linear-gradient(90deg, #0000 47%, #0002 50%, #0000 53%), #f4ead0 }
+  header { padding-bottom: 0.4rem; border-bottom: 3px double var(--rule) }
+  .headings { display: none }
+  ol { columns: 2; column-gap: 0.5rem }
+  .entry { height: 2.5rem }
+}

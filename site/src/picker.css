@@ -1,2 +1,9 @@
 .stepper { display: flex; align-items: center }
 .edition { min-width: 3.6rem; font: 600 1.1rem var(--font-heading); text-align: center }
+
+@media (max-width: 40rem) {
+  .segmented :global(svg) { display: none }
+  .segmented button { padding-inline: 0.5rem }
+  .edition { min-width: 2.6rem; font-size: 1rem }
+  button.icon { width: 1.9rem; min-width: 0 }
+}

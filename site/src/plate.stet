@@ -20,7 +20,7 @@ pub view Plate(layout: Layout, index: Size, leg: Leg) {
       {leg.panel.title}
       if leg.is_backward {
         <tspan class="backward">
-          if layout.scale == :wide { " backward" } else { " back" }
+          if layout.scale != :narrow { " backward" } else { " back" }
         </tspan>
       }
     </text>

@@ -30,3 +30,10 @@ strong { color: var(--tone) }
   background: #0009;
   border-radius: 4px;
 }
+
+@media (max-width: 40rem) {
+  .message { grid-template-columns: 1fr auto; gap: 0.5rem; min-height: 4rem; padding-inline: 0.55rem }
+  .message > :global(svg) { display: none }
+  p, .mark { font-size: 0.82rem }
+  .actions { flex-direction: column; gap: 0.2rem; align-items: end }
+}
