@@ -6,7 +6,7 @@ import ./layout { Layout, Point, Scale, cord_path }
 import ./plate { Plate }
 import ./subscribers { subscriber_at }
 import ./wiring { Leg, Socket, sockets }
-import ./wording { call_sentence }
+import ./wording { call_sentence, gap_sentence }
 
 fn scale_for_window() -> Scale {
   (width, height) = Window.size()
@@ -53,7 +53,7 @@ pub view Board() {
     class.solved={game.is_solved}
     viewBox="0 0 {@scale.width} {@layout.height()}"
     role="img"
-    aria-label="Call {game.selected + 1}. {call_sentence(game.call)}"
+    aria-label="Call {game.selected + 1}. {call_sentence(game.call)} {gap_sentence(game.call, game.traced)}"
     on.pointerdown={press(event)}
     on.pointermove={if @held is not none { @pointer = @layout.point_at(event) }}
     on.pointerup={release(event)}

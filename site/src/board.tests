@@ -14,6 +14,8 @@ test "a call is lit from both ends, up to its gap" {
   expect sockets_on(tab, ".behind") == "lamp-4 exit-3-4 entry-3-3 exit-2-3"
   expect tab.texts(css(".waiting")) == ["1", "3"]
   expect tab.count(css(".reached")) == 0
+  expect tab.name_of(css(".board")).ends_with("The gap runs from green input 1 to green output 3.")
+  expect tab.count(css("#leg-2 .question")) == 1 and tab.count(css(".question")) == 1
 
   tab.click(cell("green-1-3"))
   expect sockets_on(tab, ".ahead")

@@ -1,6 +1,8 @@
 .plate { fill: var(--bakelite); stroke: color-mix(in srgb, var(--cord) 55%, #000); stroke-width: 1.5 }
 .name { font: 600 16px var(--font-heading); fill: var(--cord) }
+.question { font: italic 700 6.5rem var(--font-heading); fill: var(--cord); opacity: 0.13 }
 .backward { font-style: italic; font-weight: 400; fill: var(--ivory) }
+:global(.scale-narrow) .question { font-size: 4rem }
 :global(.scale-narrow) .name { font-size: 13px }
 
 path { fill: none; stroke-linecap: round }

@@ -26,6 +26,9 @@ pub view Plate(layout: Layout, index: Size, leg: Leg) {
     </text>
     <text class="caption" x={layout.entry(index, 1).x} y={layout.caption_row()}>{left}</text>
     <text class="caption" x={layout.exit(index, 1).x} y={layout.caption_row()}>{right}</text>
+    if game.traced.is_in_gap(index) {
+      <text class="question" x={center} y={(layout.row(3) + layout.row(4)) / 2.0}>"?"</text>
+    }
     for from in sockets {
       to = game.sheet.follow(leg, from) else continue
       <TickedCord layout={layout} index={index} leg={leg} from={from} to={to}/>

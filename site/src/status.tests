@@ -6,12 +6,13 @@ with test_tabs
 test "the strip says how much of a call is missing" {
   tab = open_tab("/")
   tab.click(css("#call-7"))
-  expect message(tab).starts_with("Call 7. 3 legs are still dark.")
+  expect message(tab)
+    .starts_with("Call 7. Line 2 rang the florist, but the trace goes dark for 3 panels.")
   tab.click(cell("red-2-1"))
-  expect message(tab).starts_with("Call 7. Two cords are missing")
+  expect message(tab).contains("but two cords are missing.")
   tab.click(cell("blue-4-4"))
   expect message(tab)
-    == "Call 7. One cord is missing. Drag it between the two glowing sockets, or tick its cell in the green grid."
+    == "Call 7. Line 2 rang the florist, but one cord is missing. Drag it between the two glowing sockets, or tick its cell in the green grid."
   expect tab.texts(css("#call-7 .traced")) == ["red", "blue"]
   tab.click(cell("green-1-4"))
   expect message(tab)
