@@ -25,6 +25,10 @@
 /* Notices appear over the notebook, where they hide nothing that is being worked on. */
 .toasts { --toasts-inset: auto auto 1rem 1rem }
 
+@media (max-width: 70rem) {
+  .toasts { --toasts-inset: auto auto 9rem 1rem }
+}
+
 .segmented [aria-pressed=true] { color: var(--bakelite); background: var(--ivory) }
 
 /* Each panel has a bright color for the dark board, and an ink for the notebook's paper. */

@@ -11,16 +11,17 @@
 header {
   display: flex;
   flex-wrap: wrap;
-  gap: 0.5rem 1.5rem;
+  gap: 0.3rem 0.4rem;
   align-items: center;
   justify-content: space-between;
   margin-bottom: 0.75rem;
 }
 
-h1 { margin: 0; font: 600 1.65rem/1.15 var(--font-heading); color: var(--brass) }
+h1 { margin: 0; font: 600 1.65rem/1.15 var(--font-heading); color: var(--brass); white-space: nowrap }
 hgroup p { margin: 0; font-size: 0.85rem; color: var(--faded) }
 
-.controls { display: flex; flex-wrap: wrap; gap: 0.4rem; align-items: center }
+hgroup { flex: 1 0 auto }
+.picker, .controls { display: flex; gap: 0.4rem; align-items: center }
 
 main {
   display: grid;
@@ -42,6 +43,7 @@ main {
   .exchange { padding: 0.6rem 0.6rem 0 }
   main { display: flex; flex-direction: column; gap: 0.75rem; align-items: stretch }
   .desk { display: contents }
+  .picker { order: 1; width: 100% }
   .drawing, .grids { order: -1 }
 }
 
@@ -54,7 +56,8 @@ main {
 }
 
 @media (max-width: 40rem) {
-  h1 { font-size: 1.4rem }
+  h1 { font-size: 1.3rem }
   hgroup p { display: none }
-  .controls { flex: 1; gap: 0; justify-content: space-between }
+  .controls { gap: 0 }
+  .picker { gap: 0; justify-content: space-between }
 }

@@ -3,6 +3,7 @@ import icons { Icon }
 import widgets/shortcuts
 import widgets/toasts
 import widgets/tooltips
+import ./bell { BellSwitch }
 import ./board { Board }
 import ./game
 import ./grid { Grid }
@@ -25,8 +26,9 @@ view Page() {
         <h1>"The Crossed Switchboard"</h1>
         <p>"Three panels, eighteen hidden cords. Work them out from the calls."</p>
       </hgroup>
+      <div class="picker"><Picker/></div>
       <div class="controls">
-        <Picker/>
+        <BellSwitch/>
         <button class="ghost" aria-label="How to play" on.click={help.open()}>
           <Icon name={icons.circle_question_mark}/><span class="wide-only">"How to play"</span>
         </button>

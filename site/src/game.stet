@@ -4,6 +4,7 @@ import storage
 import extra/undo { History }
 import widgets/toasts
 import ./advice { Advice, advice_for }
+import ./bell
 import ./contradiction { contradictions }
 import ./progress { Progress }
 import ./setter { Edition, Number, Shift, set_puzzle }
@@ -122,8 +123,10 @@ fn make_move(next: Sheet) {
   if next == @sheet { return }
   if @advice is some(shown) and not shown.outlasts(@sheet, next) { drop_hint() }
   @history.record(@sheet)
+  connected_before = @connected_count
   @sheet = next
   save()
+  if @is_solved { bell.ring(24) } else if @connected_count > connected_before { bell.ring(4) }
 }
 
 pub fn undo() {

@@ -26,7 +26,7 @@ tr:hover > th[scope=row] { color: #fff }
   display: grid;
   place-items: center;
   width: 100%;
-  height: clamp(1.75rem, 4.1vh, 2.75rem);
+  height: clamp(1.75rem, min(4.1vh, max(4vw, 2rem)), 2.75rem);
   min-height: 0;
   padding: 0;
   color: transparent;

@@ -30,7 +30,10 @@ pub fn unplugged_sentence(cords: [Cord]) -> Text {
 // Says how far a call has been traced, and leaves the deduction to the player.
 pub fn progress_sentence(call: Call, traced: Trace) -> Text {
   subscriber = subscriber_at(call.rings)
-  if traced.is_connected() { return "The {subscriber.name} picks up: “{subscriber.greeting}”" }
+  if traced.is_connected() {
+    return "The {subscriber.name} picks up: “{subscriber.greeting}”"
+  }
+
   "Line {call.line} rang the {subscriber.name}, but {what_is_missing(call, traced)}"
 }
 
@@ -42,13 +45,17 @@ fn what_is_missing(call: Call, traced: Trace) -> Text {
       "one cord is missing. Drag it between the two glowing sockets, or tick its cell in the {panel} grid."
     }
     2 => "two cords are missing. They meet at the same number, and the dotted lines show where each could go."
-    else => "the trace goes dark for {traced.gap()} panels. Other calls must light some of them first."
+    else =>
+      "the trace goes dark for {traced.gap()} panels. Other calls must light some of them first."
   }
 }
 
 // Tells someone who can't see the drawing which two sockets are glowing.
 pub fn gap_sentence(call: Call, traced: Trace) -> Text {
-  if traced.gap() == 0 { return "Your cords take it to the {subscriber_at(traced.from).name}." }
+  if traced.gap() == 0 {
+    return "Your cords take it to the {subscriber_at(traced.from).name}."
+  }
+
   entry = Jack { leg: call.legs[traced.start], socket: traced.from }
   exit = Jack { leg: call.legs[traced.end - 1].reversed(), socket: traced.to }
   "The gap runs from {jack_name(entry)} to {jack_name(exit)}."
