@@ -77,12 +77,23 @@ fn marks_against_jack(sheet: Sheet, jack: Jack) -> List<Mark>? {
   marks
 }
 
+// It's no false alarm. Its marks are on the sheet, and no wiring agrees with all of them and with
+// the call that it names.
+pub spec fn Contradiction.is_real(self, sheet: Sheet, calls: [Call]) -> Bool {
+  @marks.all(mark => sheet.has(mark)) and every wiring: Wiring {
+    match @trouble {
+      :call(index) => index < calls.size
+        and if wiring.fits(calls[index]) { has_a_mistake(@marks, wiring) }
+      :jack(_) => has_a_mistake(@marks, wiring)
+    }
+  }
+}
+
 pub fn contradictions(sheet: Sheet, calls: [Call]) -> List<Contradiction> {
-  // There are no false alarms. Each one shows marks from the sheet, and one of those is wrong in
-  // any wiring that fits the notebook.
-  claim every found in result {
-    found.marks.all(mark => sheet.has(mark)) and every wiring: Wiring {
-      if wiring.fits_all(calls) { has_a_mistake(found.marks, wiring) }
+  claim every found in result { found.is_real(sheet, calls) }
+  claim every index, call in calls {
+    if marks_against_call(sheet, call) is not none {
+      any found in result { found.trouble == :call(index) }
     }
   }
 

@@ -48,8 +48,24 @@ pub spec fn is_fair(
     }
 }
 
+// The step takes no guess: its marks follow from the sheet and the one call that it names, or from
+// the sheet alone.
+pub spec fn Step.follows_from(self, sheet: Sheet, calls: [Call]) -> Bool {
+  every wiring: Wiring {
+    fits_source = match @source {
+      :call(index) => index >= calls.size or wiring.fits(calls[index])
+      :jack(_) => true
+    }
+
+    if sheet.is_true_of(wiring) and fits_source {
+      every mark in @marks { mark.is_true_of(wiring) }
+    }
+  }
+}
+
 // The easiest step that can be taken. Among equals, it's the one from the earliest call.
 pub fn next_step(sheet: Sheet, calls: [Call]) -> Step? {
+  claim if result is some(step) { step.follows_from(sheet, calls) }
   claim every wiring: Wiring {
     if sheet.is_true_of(wiring) and wiring.fits_all(calls) {
       is_fair(result, sheet, wiring, it => is_stuck(it, wiring, calls))
@@ -58,6 +74,7 @@ pub fn next_step(sheet: Sheet, calls: [Call]) -> Step? {
 
   var steps = all_jacks().filter_map(jack => step_from_jack(sheet, jack))
   for index, call in calls {
+    invariant every step in steps { step.follows_from(sheet, calls) }
     invariant every wiring: Wiring {
       if sheet.is_true_of(wiring) and wiring.fits_all(calls) {
         (not steps.is_empty() or is_stuck(sheet, wiring, calls[..index])) and every step in steps {
@@ -92,6 +109,7 @@ fn step_from_jack(sheet: Sheet, jack: Jack) -> Step? {
 }
 
 pub fn step_from_call(sheet: Sheet, call: Call, index: Size) -> Step? {
+  claim if result is some(step) { step.source == :call(index) }
   claim every wiring: Wiring {
     if sheet.is_true_of(wiring) and wiring.fits(call) {
       is_fair(result, sheet, wiring, it => is_call_used_up(it, wiring, call))

@@ -17,7 +17,7 @@ pub table Shift | title: Str | hardest: Technique | longest_call: Int {
 pub Shift is Json
 
 pub const last_number = 9999
-pub const max_calls = 15
+const max_calls = 15
 
 pub type Number = Int where 1 <= it <= last_number
 

@@ -1,4 +1,6 @@
+import ./contradiction { contradictions }
 import ./deduction { next_step }
+import ./sheet { Mark }
 
 fn hardest_step_needed(calls: [Call]) -> Technique {
   var sheet = Sheet.blank(), hardest = Technique.last_place
@@ -52,4 +54,20 @@ test "the first notebooks stay as they were published" {
     == "1g3 4R4 3GB5 1BG6 1BGR5 4rgr4 5Grg3 3GGG5 1BGb6 5gbb3 2rrG6 2Rbb4"
   expect first_notebook(:night)
     == "1RR4 2GG4 2Gb1 2bG6 2r2 2RRRB3 2RRG5 1bggb1 6RBR2 1Rb3 1Gr4 3bRgg4 5RgBg4 4rGBG1"
+}
+
+test "a full sheet that's wrong anywhere shows a contradiction" (
+  edition: Edition,
+  a: Socket,
+  b: Socket,
+  panel: Panel,
+) {
+  set_time_limit(2m)
+  puzzle = set_puzzle(edition)
+  leg = Leg { panel }
+  var sheet = worked_out(Sheet.blank(), puzzle.calls, :narrowing)
+  sheet.write(Mark { cord: leg.cord(a, puzzle.solution.exit(leg, b)), sign: :tick })
+  sheet.write(Mark { cord: leg.cord(b, puzzle.solution.exit(leg, a)), sign: :tick })
+  expect sheet.is_full()
+  expect contradictions(sheet, puzzle.calls).is_empty() == (a == b)
 }

@@ -88,6 +88,9 @@ pub fn Sheet.obstacle(self, cord: Cord) -> Mark? {
 
 // Nothing on the sheet rules this cord out.
 pub fn Sheet.allows(self, cord: Cord) -> Bool {
+  claim result
+    == (@sign_at(cord) != :cross
+      and every other: Cord { not (@is_ticked(other) and other.clashes_with(cord)) })
   claim every wiring: Wiring {
     if @is_true_of(wiring) and wiring.has(cord) { result }
   }
