@@ -3,11 +3,12 @@ import router
 import storage
 import extra/undo { History }
 import widgets/toasts
-import ./advice { Advice, advice_for }
+import ./address { address_of, linked_edition }
 import ./bell
 import ./contradiction { contradictions }
+import ./hints
 import ./progress { Progress }
-import ./setter { Edition, Number, Shift, set_puzzle }
+import ./setter { Edition, Shift, set_puzzle }
 import ./sheet { Mark, Sheet, Sign }
 import ./trace { trace }
 import ./wiring { Call, Cord }
@@ -48,16 +49,8 @@ pub fn is_blamed(cord: Cord) -> Bool {
   @contradiction is some(shown) and shown.marks.any(mark => mark.cord == cord)
 }
 
-// The hint that's showing. Its reasoning stays hidden until the player asks again.
-pub var advice: Advice? = none
-pub var is_explained = false
-
-pub fn is_hinted(cord: Cord) -> Bool {
-  @is_explained and @advice is some(shown) and shown.marks.any(mark => mark.cord == cord)
-}
-
 pub fn select(index: Size) {
-  if index != @selected { drop_hint() }
+  if index != @selected { hints.close() }
   @selected = index
 }
 
@@ -77,21 +70,13 @@ pub fn next_open_call() -> Size? {
 
 pub fn select_next_open() { select(next_open_call() else return) }
 
-pub fn address_of(linked: Edition) -> Href { "?shift={linked.shift.name}&notebook={linked.number}" }
-
-fn linked_edition() -> Edition? {
-  shift = try Shift.from_name(try router.query("shift"))
-  number = try (try router.query("notebook")).to_int()
-  Edition { shift, number: try Number.of(number) }
-}
-
 pub fn open(next: Edition) {
   if next == @edition { return }
   @edition = next
   @sheet = @saved.value.sheet(next)
   @selected = first_open_call(@puzzle.calls, @sheet)
   @history.clear()
-  drop_hint()
+  hints.close()
   @saved.change(progress => progress.note_open(next))
   router.replace(address_of(next))
 }
@@ -119,9 +104,9 @@ pub fn plug(cord: Cord) {
 
 pub fn clear() { make_move(Sheet.blank()) }
 
-fn make_move(next: Sheet) {
+pub fn make_move(next: Sheet) {
   if next == @sheet { return }
-  if @advice is some(shown) and not shown.outlasts(@sheet, next) { drop_hint() }
+  hints.close_unless_it_outlasts(next)
   @history.record(@sheet)
   connected_before = @connected_count
   @sheet = next
@@ -130,12 +115,12 @@ fn make_move(next: Sheet) {
 }
 
 pub fn undo() {
-  drop_hint()
+  hints.close()
   if @history.undo(edit @sheet) { save() }
 }
 
 pub fn redo() {
-  drop_hint()
+  hints.close()
   if @history.redo(edit @sheet) { save() }
 }
 
@@ -150,30 +135,5 @@ fn take_other_tabs_marks() {
   if theirs == @sheet { return }
   @sheet = theirs
   @history.clear()
-  drop_hint()
+  hints.close()
 }
-
-// The first press gives a nudge, and the second gives the reasoning.
-pub fn ask_for_hint() {
-  if @advice is not none {
-    @is_explained = true
-    return
-  }
-
-  hint = @puzzle.hint(@sheet) else return
-  if hint is :step(step) and step.source is :call(index) { select(index) }
-  @advice = advice_for(hint, @sheet, @puzzle.calls)
-}
-
-pub fn follow_hint() {
-  shown = @advice else return
-  var next = copy @sheet
-  match shown.hint {
-    :mistake(mark) => next.erase(mark.cord)
-    :step(step) => step.write_on(edit next)
-  }
-
-  make_move(next)
-}
-
-pub fn drop_hint() { (@advice, @is_explained) = (none, false) }

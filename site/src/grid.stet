@@ -1,6 +1,7 @@
 // One panel's wiring grid, with a row for each input and a column for each output.
 import icons { Icon }
 import ./game
+import ./hints
 import ./sheet { Mark, Sheet, Sign }
 import ./wiring { Cord, Panel, Socket, socket_count, sockets }
 import ./wording { cord_name }
@@ -89,7 +90,7 @@ view Cell(cord: Cord, is_cursor: Bool, on.enter) {
     class="plain cell"
     class.on-route={game.traced.hops.any(hop => hop.cord == cord)}
     class.blamed={game.is_blamed(cord)}
-    class.hinted={game.is_hinted(cord)}
+    class.hinted={hints.is_hinted(cord)}
     data-look={@look.name}
     tabindex={if is_cursor { 0 } else { -1 }}
     aria-label="{cord_name(cord)}, {@look.label}"

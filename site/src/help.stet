@@ -2,6 +2,7 @@
 import widgets/dialog
 import widgets/shortcuts { Command }
 import ./game
+import ./hints
 
 pub type Action = next_call | previous_call | swap_pen | hint | undo | redo | help
 
@@ -24,7 +25,7 @@ pub fn run(command: Action) {
     :next_call => game.select(min(game.selected + 1, game.traces.size - 1))
     :previous_call => game.select(max(game.selected - 1, 0))
     :swap_pen => game.choose_pen(game.pen.opposite())
-    :hint => game.ask_for_hint()
+    :hint => hints.ask()
     :undo => game.undo()
     :redo => game.redo()
     :help => open()

@@ -2,6 +2,7 @@
 import browser
 import icons { Drawing, Icon }
 import widgets/toasts
+import ./address { address_of }
 import ./game
 import ./setter { Edition, Shift }
 
@@ -59,7 +60,7 @@ view Turn(label: Str, icon: Drawing, to: Edition?) {
 action copy_link() {
   skip if running
 
-  link = "{window.location.origin}{window.location.pathname}{game.address_of(game.edition)}"
+  link = "{window.location.origin}{window.location.pathname}{address_of(game.edition)}"
   if await Clipboard.write(link) {
     toasts.show("Link copied. It opens this puzzle, without your marks.")
   } else {

@@ -3,13 +3,14 @@ import icons { Drawing, Icon }
 import ./advice { Advice }
 import ./contradiction { Contradiction }
 import ./game
+import ./hints
 import ./setter { Shift }
 import ./sheet { Mark }
 import ./wording
 
 pub view Status() {
   <div class="status-strip" role="status" tabindex="-1">
-    if game.advice is some(advice) {
+    if hints.advice is some(advice) {
       <Hint advice={advice}/>
     } else if game.contradiction is some(found) {
       <Alarm found={found}/>
@@ -96,11 +97,11 @@ view Hint(advice: Advice) {
     tone={:hint}
     icon={icons.lightbulb}
     title="Hint."
-    text={if game.is_explained { advice.reasoning } else { advice.nudge }}
-    marks={if game.is_explained { advice.marks } else { [] }}
+    text={if hints.is_explained { advice.reasoning } else { advice.nudge }}
+    marks={if hints.is_explained { advice.marks } else { [] }}
   >
-    <button on.click={if game.is_explained { game.follow_hint() } else { game.ask_for_hint() }}>
-      if not game.is_explained {
+    <button on.click={if hints.is_explained { hints.follow() } else { hints.ask() }}>
+      if not hints.is_explained {
         "Explain"
       } else if advice.hint is :mistake(_) {
         "Rub it out"
@@ -108,7 +109,7 @@ view Hint(advice: Advice) {
         "Write it in"
       }
     </button>
-    <button class="ghost icon" aria-label="Close the hint" on.click={game.drop_hint()}>
+    <button class="ghost icon" aria-label="Close the hint" on.click={hints.close()}>
       <Icon name={icons.x}/>
     </button>
   </Message>

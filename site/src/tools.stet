@@ -1,6 +1,7 @@
 // The row of tools under the grids.
 import icons { Icon }
 import ./game
+import ./hints
 import ./sheet { Sheet }
 
 pub view Tools() {
@@ -41,7 +42,7 @@ pub view Tools() {
     >
       <Icon name={icons.eraser}/>
     </button>
-    <button disabled={game.is_solved} on.click={game.ask_for_hint()}>
+    <button disabled={game.is_solved} on.click={hints.ask()}>
       <Icon name={icons.lightbulb}/>"Hint"
     </button>
   </div>

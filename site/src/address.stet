@@ -1,0 +1,14 @@
+// A notebook's address, which can be bookmarked or sent to a friend.
+import router
+import ./setter { Edition, Number, Shift }
+
+pub fn address_of(edition: Edition) -> Href {
+  "?shift={edition.shift.name}&notebook={edition.number}"
+}
+
+// The notebook that the page's address names, if it names one.
+pub fn linked_edition() -> Edition? {
+  shift = try Shift.from_name(try router.query("shift"))
+  number = try (try router.query("notebook")).to_int()
+  Edition { shift, number: try Number.of(number) }
+}
