@@ -1,8 +1,8 @@
 // The steps that a player can take without guessing. Nothing here knows the hidden wiring.
 import ./sheet { Mark, Sheet }
 import ./stuck {
-  gap_decides, only_the_gap_matters, is_ahead_of, is_call_used_up, is_jack_used_up, is_span_used_up,
-  is_stuck,
+  gap_decides, only_the_gap_matters, is_ahead_of, is_call_used_up, is_dead_end, is_jack_used_up,
+  is_span_used_up, is_stuck,
 }
 import ./trace { Span, trace }
 import ./wiring { Call, Cord, Jack, Socket, Wiring, all_jacks, socket_count, sockets }
@@ -156,10 +156,10 @@ fn step_from_span(sheet: Sheet, span: Span, source: Source) -> Step? {
 
 // The cords that are still allowed, but touch a middle socket that the call can't pass through.
 fn dead_ends(sheet: Sheet, span: Span) -> List<Cord> {
-  claim every cord in result {
-    sheet.allows(cord) and any middle: Socket {
-      not span.can_pass(sheet, middle)
-        and (cord == span.cord_into(middle) or cord == span.cord_out_of(middle))
+  claim every cord in result { sheet.allows(cord) and is_dead_end(sheet, span, cord) }
+  claim every middle: Socket {
+    if result.is_empty() and not span.can_pass(sheet, middle) {
+      not sheet.allows(span.cord_into(middle)) and not sheet.allows(span.cord_out_of(middle))
     }
   }
 

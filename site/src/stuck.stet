@@ -42,6 +42,19 @@ pub spec fn is_span_used_up(sheet: Sheet, wiring: Wiring, span: Span) -> Bool {
   }
 }
 
+// The cord isn't there, and no later sheet allows it once the span is used up.
+pub spec fn is_dead_end(sheet: Sheet, span: Span, cord: Cord) -> Bool {
+  every wiring: Wiring {
+    if sheet.is_true_of(wiring) and span.is_true_of(wiring) {
+      not wiring.has(cord) and every later: Sheet {
+        if is_ahead_of(later, sheet, wiring) and is_span_used_up(later, wiring, span) {
+          not later.allows(cord)
+        }
+      }
+    }
+  }
+}
+
 // The call's true cords are ticked, except perhaps for the legs in `start..end`.
 pub spec fn is_known_outside(
   sheet: Sheet,
