@@ -55,6 +55,8 @@ pub fn Puzzle.of(calls: [Call], solution: Wiring) -> Puzzle? {
   if not solution.fits_all(calls) { return none }
   answer = worked_out(Sheet.blank(), calls, :narrowing)
   if not answer.is_full() { return none }
+
+  // Every mark of the answer was forced, so any wiring that fits the calls is this one.
   prove every wiring: Wiring {
     if wiring.fits_all(calls) { answer.spells(wiring) }
   } by {
@@ -65,6 +67,8 @@ pub fn Puzzle.of(calls: [Call], solution: Wiring) -> Puzzle? {
     if sheet.is_true_of(solution) and is_stuck(sheet, solution, calls) { sheet.is_full() }
   } by {
     prove is_ahead_of(sheet, Sheet.blank(), solution)
+
+    // A player who is stuck knows all that the answer does, which is everything.
     prove is_ahead_of(sheet, answer, solution)
     full_sheet_spells_its_wiring(sheet, solution)
   }
