@@ -66,7 +66,6 @@ fn marks_against_jack(sheet: Sheet, jack: Jack) -> List<Mark>? {
 
   var marks = List<Mark>()
   for other_end in 1..=socket_count {
-    invariant marks.all(mark => sheet.has(mark))
     invariant every wiring: Wiring {
       if wiring.exit(jack.leg, jack.socket) < other_end { has_a_mistake(marks, wiring) }
     }

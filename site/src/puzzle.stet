@@ -12,8 +12,6 @@ pub fn worked_out(start: Sheet, calls: [Call], hardest: Technique) -> Sheet {
 
   // Each step settles at least one cell, so there can't be more steps than cells.
   for _ in all_cords() {
-    invariant is_forced(sheet, start, calls)
-
     step = next_step(sheet, calls) else break
     if Int(step.technique) > Int(hardest) { break }
     step.write_on(edit sheet)
@@ -59,15 +57,11 @@ pub fn Puzzle.of(calls: [Call], solution: Wiring) -> Puzzle? {
   // Every mark of the answer was forced, so any wiring that fits the calls is this one.
   prove every wiring: Wiring {
     if wiring.fits_all(calls) { answer.spells(wiring) }
-  } by {
-    full_sheet_spells_its_wiring(answer, wiring)
   }
 
   prove every sheet: Sheet {
     if sheet.is_true_of(solution) and is_stuck(sheet, solution, calls) { sheet.is_full() }
   } by {
-    prove is_ahead_of(sheet, Sheet.blank(), solution)
-
     // A player who is stuck knows all that the answer does, which is everything.
     prove is_ahead_of(sheet, answer, solution)
     full_sheet_spells_its_wiring(sheet, solution)

@@ -139,7 +139,6 @@ pub proof fn only_the_gap_matters(sheet: Sheet, wiring: Wiring, call: Call, trac
   prove wiring.socket_after(call.line, call.legs, traced.end) == traced.to
   prove if traced.gap() >= 1 { not sheet.is_ticked(wiring.cord_on(call, traced.start)) }
   prove if traced.gap() >= 1 { not sheet.is_ticked(wiring.cord_on(call, traced.end - 1)) }
-  prove if traced.gap() == 2 { traced.span(call) == span_at(wiring, call, traced.start) }
   prove every later: Sheet {
     if is_ahead_of(later, sheet, wiring) {
       is_known_outside(later, wiring, call, traced.start, traced.end)
