@@ -31,6 +31,9 @@ test "a panel shows all of its ticked cords, mirrored if it's crossed backward" 
   expect tab.count(css(".cord")) == 2 and tab.count(css(".cord.used")) == 0
   expect sockets_on(tab, "#leg-1 .cloth") == "entry-1-5 exit-1-2"
   expect sockets_on(tab, "#leg-3 .cloth") == "entry-3-2 exit-3-5"
+  expect tab.texts(css(".plugged[id^=entry]")) == ["5", "2"]
+  expect tab.texts(css(".plugged[id^=exit]")) == ["2", "5"]
+  expect tab.texts(css(".calling")) == ["3"]
 }
 
 test "a wrong number lights the lamp of whoever it reaches" {

@@ -57,3 +57,11 @@ test "the keys move round a grid, stop at its edges, and mark it" {
   expect ticks(tab) == ["green-2-3", "green-3-2"] and crosses(tab) == ["green-3-3"]
   expect cells(tab, "[tabindex='0']") == ["red-1-1", "blue-1-1", "green-3-2"]
 }
+
+test "a click with Shift held writes the other mark" {
+  tab = open_tab("/")
+  tab.key_down("shift")
+  tab.click(cell("red-1-1"))
+  tab.key_up("shift")
+  expect crosses(tab) == ["red-1-1"]
+}

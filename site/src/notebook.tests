@@ -6,6 +6,7 @@ test "the notebook lists each call's line, panels and subscriber" {
   tab = open_tab("/")
   expect tab.count(css(".entry")) == 15
   expect tab.texts(css("#call-7 .socket")) == ["2", "4"]
+  expect tab.has_text(css("#call-7 .rings"), "florist")
   expect tab.texts(css("#call-7 .leg")) == ["red", "green", "blue"]
   expect tab.texts(css("#call-7 .backward")) == ["blue"]
   expect tab.attribute(css("#call-7"), "aria-label")

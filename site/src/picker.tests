@@ -76,3 +76,11 @@ test "the hints alone solve the night shift" {
   expect ticks(tab)[..6] == ["red-1-6", "red-2-2", "red-3-5", "red-4-3", "red-5-1", "red-6-4"]
   expect tab.is_visible("All in order")
 }
+
+test "a hint doesn't follow the player to another notebook" {
+  tab = open_tab("/")
+  tab.click("Hint")
+  expect message(tab).starts_with("Hint.")
+  tab.click("Next notebook")
+  expect message(tab).starts_with("Call 1.")
+}

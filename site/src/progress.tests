@@ -51,3 +51,10 @@ test "the game goes on when the browser can't save" with test_tabs {
   click_cells(tab, ["red-6-4", "blue-1-6"])
   expect tab.texts(css(".tally")) == ["2 of 15 get through"]
 }
+
+test "a reload keeps a mark that was redone" with test_tabs {
+  tab = open_tab("/")
+  for target in [cell("green-6-6"), "Undo", "Redo"] { tab.click(target) }
+  tab.reload()
+  expect ticks(tab) == ["green-6-6"]
+}
