@@ -31,7 +31,7 @@ main {
 }
 
 .desk { display: grid; gap: 0.65rem; grid-template-columns: minmax(0, 1fr) }
-.grids { display: grid; grid-template-columns: repeat(auto-fit, minmax(13rem, 1fr)); gap: 0.75rem }
+.grids { display: grid; grid-template-columns: repeat(3, minmax(0, 1fr)); gap: 0.75rem }
 
 @media (max-height: 46rem) and (min-width: 40rem) {
   hgroup p { display: none }
@@ -43,6 +43,7 @@ main {
   .exchange { padding: 0.6rem 0.6rem 0 }
   main { display: flex; flex-direction: column; gap: 0.75rem; align-items: stretch }
   .desk { display: contents }
+  .grids { grid-template-columns: repeat(auto-fit, minmax(13rem, 1fr)) }
   .picker { order: 1; width: 100% }
   .drawing, .grids { order: -1 }
 }

@@ -19,7 +19,7 @@ test "on a phone nothing is cut off, and the drawing and the tools stay in view"
 }
 
 test "on a laptop the whole game fits without scrolling" {
-  (width, height) = each((1280, 800), (1366, 660), (1920, 1000))
+  (width, height) = each((1130, 800), (1280, 800), (1366, 660), (1920, 1000))
   tab = open_tab("/")
   tab.resize(width, height)
   for target in [css("#call-15"), css(".tools")] {
