@@ -1,3 +1,5 @@
+import codec
+import sha256
 import ./contradiction { contradictions }
 import ./deduction { next_step }
 import ./sheet { Mark }
@@ -42,18 +44,33 @@ fn shorthand(call: Call) -> Text {
   "{call.line}{letters.join("")}{call.rings}"
 }
 
-fn first_notebook(shift: Shift) -> Text {
-  set_puzzle(Edition { shift, number: 1 }).calls.map(shorthand).join(" ")
+fn notebook(shift: Shift, number: Number) -> Text {
+  set_puzzle(Edition { shift, number }).calls.map(shorthand).join(" ")
 }
 
 // Saved games and shared links name only an edition, so its puzzle must never change.
 test "the first notebooks stay as they were published" {
-  expect first_notebook(:day)
+  expect notebook(:day, 1)
     == "6R4 1B6 4GB6 4BG1 1GB4 6RR6 2RGb4 5GRG4 3rGR6 3rbr4 1RBR1 6BRR2 3BGR5 3rrB5 3GBg4"
-  expect first_notebook(:evening)
+  expect notebook(:evening, 1)
     == "1g3 4R4 3GB5 1BG6 1BGR5 4rgr4 5Grg3 3GGG5 1BGb6 5gbb3 2rrG6 2Rbb4"
-  expect first_notebook(:night)
+  expect notebook(:night, 1)
     == "1RR4 2GG4 2Gb1 2bG6 2r2 2RRRB3 2RRG5 1bggb1 6RBR2 1Rb3 1Gr4 3bRgg4 5RgBg4 4rGBG1"
+}
+
+// The SHA-256 of a shift's notebooks, one to a line. Mend the code if one changes, and not this.
+table published_digest(shift: Shift) -> Str {
+  :day     => "33d430b42b15b77ebc1c6bf8c7f2bc708b0dab27f1ed1ca022eebec9864c7644"
+  :evening => "8021d99f003553268e441b45c6d48df67f73cab96fbd87c06d2cce90f5c72e8d"
+  :night   => "b3861342f842d9d5e1eacecb9176c5c63a9779f7ce722c2dd6747602ffbd3640"
+}
+
+test "the setter finishes all 29,997 notebooks, and each stays as it was published" {
+  set_time_limit(10m)
+  shift = each(Shift.day, Shift.evening, Shift.night)
+  var hash = sha256.Sha256()
+  for number in 1..=9999 { hash.add("{notebook(shift, number)}\n") }
+  expect codec.hex(hash.digest()) == published_digest(shift)
 }
 
 test "a full sheet that's wrong anywhere shows a contradiction" (
