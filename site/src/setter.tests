@@ -2,6 +2,7 @@ import codec
 import sha256
 import ./contradiction { contradictions }
 import ./deduction { next_step }
+import ./pencil { Pencil, Skill }
 import ./sheet { Mark }
 
 fn hardest_step_needed(calls: [Call]) -> Technique {
@@ -35,6 +36,39 @@ test "each shift is as hard as it says, and has the calls that the brief promise
   expect calls.size <= 15 and calls.all(call => call.legs.size <= edition.shift.longest_call)
   expect calls.any(call => call.legs.any(leg => leg.is_backward))
   expect calls.any(call => Set.of(call.legs.map(leg => leg.panel)).size < call.legs.size)
+}
+
+test "a plain solver finds every notebook in order, and just as hard as its shift" {
+  set_time_limit(10m)
+  (shift, needed, too_little, longest_call) = each<(Shift, Skill, Skill?, Int)>(
+    (:day, :one_cord, none, 3),
+    (:evening, :meeting, :one_cord, 3),
+    (:night, :crosses, :meeting, 4),
+  )
+
+  for number in 1..=9999 {
+    puzzle = set_puzzle(Edition { shift, number })
+    calls = puzzle.calls
+    var solver = Pencil(needed)
+    for index, call in calls {
+      if not solver.use_call(call) { panic("call {index + 1} of No. {number} isn't usable") }
+      solver.work_out(calls[..=index])
+    }
+
+    if not solver.has_found(puzzle.solution) { panic("No. {number} is too hard") }
+    if too_little is some(skill) {
+      var novice = Pencil(skill)
+      novice.work_out(calls)
+      if novice.has_found(puzzle.solution) { panic("No. {number} is too easy") }
+    }
+
+    expect calls.size <= 15 and calls.all(call => call.legs.size <= longest_call)
+    expect calls.any(call => call.legs.any(leg => leg.is_backward))
+    expect calls.any(call => Set.of(call.legs.map(leg => leg.panel)).size < call.legs.size)
+    for panel in Panel.all {
+      expect sockets.count(input => puzzle.solution.exit(Leg { panel }, input) == input) <= 1
+    }
+  }
 }
 
 // Writes a call as "2Rb5": line 2, through red and back through blue, rang subscriber 5.
