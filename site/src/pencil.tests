@@ -65,12 +65,16 @@ pub fn Pencil.use_call(edit self, call: Call) -> Bool {
     if @is_open(a) and @is_open(b) and not share_a_socket {
       ways.push((a, b))
     } else if @skill == :crosses {
-      for shut in [a, b] { if @cross(shut) { has_written = true } }
+      for shut in [a, b] {
+        if @cross(shut) { has_written = true }
+      }
     }
   }
 
   if ways is [(a, b)] {
-    for needed in [a, b] { if @tick(needed) { has_written = true } }
+    for needed in [a, b] {
+      if @tick(needed) { has_written = true }
+    }
   }
 
   has_written
@@ -94,7 +98,9 @@ pub fn Pencil.work_out(edit self, calls: [Call]) {
   var has_written = true
   while has_written {
     has_written = @tick_last_cells()
-    for call in calls { if @use_call(call) { has_written = true } }
+    for call in calls {
+      if @use_call(call) { has_written = true }
+    }
   }
 }
 

@@ -27,6 +27,29 @@ pub spec fn Trace.is_faithful(self, sheet: Sheet, call: Call) -> Bool {
   }
 }
 
+// The hops are in the order that the drawing joins them up: leg by leg from the line to the gap,
+// and then leg by leg from the subscriber back to it. Each begins where the one before it ended.
+pub spec fn Trace.is_unbroken(self, call: Call) -> Bool {
+  count = @hops.size
+  @end <= call.legs.size
+    and count == @start + call.legs.size - @end
+    and @from == (if @start == 0 { call.line } else { @hops[@start - 1].to })
+    and @to == (if count == @start { call.rings } else { @hops[count - 1].from })
+    and every at, hop in @hops {
+      hop.is_on_its_leg(call)
+        and if at < @start {
+          hop.index == at and hop.from == (if at == 0 { call.line } else { @hops[at - 1].to })
+        } else {
+          hop.index == call.legs.size - 1 - (at - @start)
+            and hop.to == (if at == @start { call.rings } else { @hops[at - 1].from })
+        }
+    }
+}
+
+spec fn Hop.is_on_its_leg(self, call: Call) -> Bool {
+  @index < call.legs.size and @cord == call.legs[@index].cord(@from, @to)
+}
+
 // On a sheet without mistakes, every cord that the call uses outside the gap is ticked.
 pub spec fn Trace.is_known_outside_gap(self, sheet: Sheet, call: Call) -> Bool {
   every wiring: Wiring {
@@ -38,6 +61,12 @@ pub spec fn Trace.is_known_outside_gap(self, sheet: Sheet, call: Call) -> Bool {
 
 pub fn trace(sheet: Sheet, call: Call) -> Trace {
   claim result.is_faithful(sheet, call) and result.is_known_outside_gap(sheet, call)
+  claim result.is_unbroken(call)
+
+  // No call is said to get through unless the ticks really take it to the right person.
+  claim every wiring: Wiring {
+    if result.is_connected() and sheet.is_true_of(wiring) { wiring.fits(call) }
+  }
 
   // It goes as far as the known cords allow, from both ends.
   claim if result.gap() == 0 { result.start == call.legs.size and result.to == call.rings }
@@ -50,6 +79,7 @@ pub fn trace(sheet: Sheet, call: Call) -> Trace {
   while traced.gap() > 0 {
     invariant traced.end == call.legs.size and traced.to == call.rings
     invariant traced.is_faithful(sheet, call) and traced.is_known_outside_gap(sheet, call)
+    invariant traced.is_unbroken(call)
 
     (index, from) = (traced.start, traced.from)
     to = sheet.follow(call.legs[index], from) else break
@@ -63,6 +93,7 @@ pub fn trace(sheet: Sheet, call: Call) -> Trace {
     invariant traced.start == ahead.start and traced.from == ahead.from
     invariant if traced.gap() == 0 { traced == ahead }
     invariant traced.is_faithful(sheet, call) and traced.is_known_outside_gap(sheet, call)
+    invariant traced.is_unbroken(call)
 
     (index, to) = (traced.end - 1, traced.to)
     from = sheet.follow(call.legs[index].reversed(), to) else break
@@ -92,6 +123,11 @@ pub fn Span.cord_out_of(self, middle: Socket) -> Cord { @second.cord(middle, @to
 
 // The two cords can clash with each other when the call crosses the same panel twice running.
 pub fn Span.can_pass(self, sheet: Sheet, middle: Socket) -> Bool {
+  claim result
+    == (sheet.allows(@first.cord(@from, middle))
+      and sheet.allows(@second.cord(middle, @to))
+      and not @first.cord(@from, middle).clashes_with(@second.cord(middle, @to)))
+
   // A sheet without mistakes never shuts the way that the call really goes.
   claim every wiring: Wiring {
     if sheet.is_true_of(wiring) and @is_true_of(wiring) and wiring.exit(@first, @from) == middle {

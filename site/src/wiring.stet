@@ -42,6 +42,9 @@ pub fn Leg.reversed(self) -> Leg { Leg { panel: @panel, is_backward: not @is_bac
 
 // The cord that would carry a call along this leg from one socket to the other.
 pub fn Leg.cord(self, from: Socket, to: Socket) -> Cord {
+  claim result.panel == @panel
+  claim (result.input, result.output) == if @is_backward { (to, from) } else { (from, to) }
+
   if @is_backward { return Cord { panel: @panel, input: to, output: from } }
   Cord { panel: @panel, input: from, output: to }
 }
