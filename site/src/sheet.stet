@@ -12,6 +12,11 @@ pub data Mark { cord: Cord, sign: Sign }
 
 pub fn Mark.is_true_of(self, wiring: Wiring) -> Bool { wiring.has(@cord) == (@sign == :tick) }
 
+// A cord is ruled out by its own cross, or by a tick on another cord that needs one of its sockets.
+pub spec fn Mark.rules_out(self, cord: Cord) -> Bool {
+  if @sign == :cross { @cord == cord } else { @cord.clashes_with(cord) }
+}
+
 type Grids = [[[Sign?; 6]; 6]; 3]
 
 fn sign_in(grids: Grids, cord: Cord) -> Sign? {
@@ -60,13 +65,9 @@ pub fn Sheet.follow(self, leg: Leg, from: Socket) -> Socket? {
   none
 }
 
-// The mark that rules a cord out: its own cross, or a tick on a cord that needs one of its sockets.
+// A mark on the sheet that rules this cord out.
 pub fn Sheet.obstacle(self, cord: Cord) -> Mark? {
-  claim if result is some(mark) {
-    @has(mark)
-      and if mark.sign == :cross { mark.cord == cord } else { mark.cord.clashes_with(cord) }
-  }
-
+  claim if result is some(mark) { @has(mark) and mark.rules_out(cord) }
   claim if result is none {
     @sign_at(cord) != :cross and every other: Cord {
       if @is_ticked(other) { not other.clashes_with(cord) }
