@@ -26,6 +26,15 @@ pub fn Step.write_on(self, edit sheet: Sheet) {
     }
   }
 
+  // A true step on a sheet without mistakes is written in full, and costs the player no mark.
+  claim every wiring: Wiring {
+    if (old sheet).is_true_of(wiring) and every mark in @marks { mark.is_true_of(wiring) } {
+      every mark: Mark {
+        sheet.has(mark) == ((old sheet).has(mark) or @marks.has(mark))
+      }
+    }
+  }
+
   for mark in @marks { sheet.write(mark) }
 }
 
@@ -51,21 +60,46 @@ pub spec fn is_fair(
 // The step takes no guess: its marks follow from the sheet and the one call that it names, or from
 // the sheet alone.
 pub spec fn Step.follows_from(self, sheet: Sheet, calls: [Call]) -> Bool {
-  every wiring: Wiring {
-    fits_source = match @source {
-      :call(index) => index >= calls.size or wiring.fits(calls[index])
-      :jack(_) => true
+  match @source {
+    :call(index) => index < calls.size and every wiring: Wiring {
+      if sheet.is_true_of(wiring) and wiring.fits(calls[index]) { @is_true_of(wiring) }
     }
+    :jack(_) => every wiring: Wiring {
+      if sheet.is_true_of(wiring) { @is_true_of(wiring) }
+    }
+  }
+}
 
-    if sheet.is_true_of(wiring) and fits_source {
-      every mark in @marks { mark.is_true_of(wiring) }
-    }
+spec fn Step.is_true_of(self, wiring: Wiring) -> Bool {
+  every mark in @marks { mark.is_true_of(wiring) }
+}
+
+// A hint is worded from the step's source and technique, so those have to describe the sheet.
+pub spec fn Step.is_as_described(self, sheet: Sheet, calls: [Call]) -> Bool {
+  match @source {
+    :call(index) => index < calls.size and @suits_gap(trace(sheet, calls[index]).gap())
+    :jack(jack) => @ticks_last_cell(sheet, jack)
+  }
+}
+
+spec fn Step.suits_gap(self, gap: Size) -> Bool {
+  match @technique {
+    :last_place => false
+    :one_gap => gap == 1
+    :one_middle | :narrowing => gap == 2
+  }
+}
+
+spec fn Step.ticks_last_cell(self, sheet: Sheet, jack: Jack) -> Bool {
+  @technique == :last_place and @marks.size == 1 and @marks[0].sign == :tick and every end: Socket {
+    sheet.allows(jack.cord_to(end)) == (jack.cord_to(end) == @marks[0].cord)
   }
 }
 
 // The easiest step that can be taken. Among equals, it's the one from the earliest call.
 pub fn next_step(sheet: Sheet, calls: [Call]) -> Step? {
   claim if result is some(step) { step.follows_from(sheet, calls) }
+  claim if result is some(step) { step.is_as_described(sheet, calls) }
   claim every wiring: Wiring {
     if sheet.is_true_of(wiring) and wiring.fits_all(calls) {
       is_fair(result, sheet, wiring, it => is_stuck(it, wiring, calls))
@@ -75,6 +109,7 @@ pub fn next_step(sheet: Sheet, calls: [Call]) -> Step? {
   var steps = all_jacks().filter_map(jack => step_from_jack(sheet, jack))
   for index, call in calls {
     invariant every step in steps { step.follows_from(sheet, calls) }
+    invariant every step in steps { step.is_as_described(sheet, calls) }
     invariant every wiring: Wiring {
       if sheet.is_true_of(wiring) and wiring.fits_all(calls) {
         (not steps.is_empty() or is_stuck(sheet, wiring, calls[..index])) and every step in steps {
@@ -90,6 +125,10 @@ pub fn next_step(sheet: Sheet, calls: [Call]) -> Step? {
 }
 
 fn step_from_jack(sheet: Sheet, jack: Jack) -> Step? {
+  claim if result is some(step) {
+    step.source == :jack(jack) and step.ticks_last_cell(sheet, jack)
+  }
+
   claim every wiring: Wiring {
     if sheet.is_true_of(wiring) {
       is_fair(result, sheet, wiring, it => is_jack_used_up(it, wiring, jack))
@@ -110,6 +149,7 @@ fn step_from_jack(sheet: Sheet, jack: Jack) -> Step? {
 
 pub fn step_from_call(sheet: Sheet, call: Call, index: Size) -> Step? {
   claim if result is some(step) { step.source == :call(index) }
+  claim if result is some(step) { step.suits_gap(trace(sheet, call).gap()) }
   claim every wiring: Wiring {
     if sheet.is_true_of(wiring) and wiring.fits(call) {
       is_fair(result, sheet, wiring, it => is_call_used_up(it, wiring, call))

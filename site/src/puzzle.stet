@@ -93,6 +93,7 @@ pub fn Puzzle.hint(self, sheet: Sheet) -> Hint? {
   claim if result is some(:step(step)) {
     sheet.is_true_of(@solution)
       and step.follows_from(sheet, @calls)
+      and step.is_as_described(sheet, @calls)
       and (every mark in step.marks { mark.is_true_of(@solution) })
       and any mark in step.marks { not sheet.knows(mark) }
   }
