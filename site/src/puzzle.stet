@@ -1,7 +1,7 @@
 // A notebook of calls that has been checked to be a fair puzzle, and the hints that it gives.
-import ./deduction { Step, Technique, next_step }
+import ./deduction { Step, Technique, next_step, step_from_call }
 import ./sheet { Mark, Sheet, full_sheet_spells_its_wiring }
-import ./stuck { is_ahead_of, is_stuck }
+import ./stuck { is_ahead_of, is_call_used_up, is_stuck }
 import ./wiring { Call, Cord, Wiring, all_cords }
 
 // Takes every step that can be taken with nothing harder than `hardest`.
@@ -33,6 +33,40 @@ pub spec fn is_forced(sheet: Sheet, start: Sheet, calls: [Call]) -> Bool {
   }
 }
 
+// The calls above force a sheet on which this call has a step to give.
+pub spec fn is_usable_after(above: [Call], call: Call, solution: Wiring) -> Bool {
+  any sheet: Sheet {
+    is_forced(sheet, Sheet.blank(), above) and not is_call_used_up(sheet, solution, call)
+  }
+}
+
+// Works down the notebook as a player would. Returns none if a call has nothing new to give, or
+// needs something harder than `hardest`, once those above it have been worked out.
+fn worked_out_in_order(calls: [Call], hardest: Technique) -> Sheet? {
+  claim if result is some(sheet) { is_forced(sheet, Sheet.blank(), calls) }
+  claim every wiring: Wiring {
+    if result is not none and wiring.fits_all(calls) {
+      every index, call in calls { is_usable_after(calls[..index], call, wiring) }
+    }
+  }
+
+  var sheet = Sheet.blank()
+  for index, call in calls {
+    invariant is_forced(sheet, Sheet.blank(), calls[..index])
+    invariant every wiring: Wiring {
+      if wiring.fits_all(calls) {
+        every above in 0..index { is_usable_after(calls[..above], calls[above], wiring) }
+      }
+    }
+
+    step = try step_from_call(sheet, call, index)
+    if Int(step.technique) > Int(hardest) { return none }
+    sheet = worked_out(sheet, calls[..index + 1], hardest)
+  }
+
+  sheet
+}
+
 pub type Puzzle { pub readonly calls: List<Call>, pub readonly solution: Wiring }
   // One wiring accounts for every call, and no other wiring does.
   claim @solution.fits_all(@calls)
@@ -45,13 +79,16 @@ pub type Puzzle { pub readonly calls: List<Call>, pub readonly solution: Wiring 
   claim every sheet: Sheet {
     if sheet.is_true_of(@solution) and is_stuck(sheet, @solution, @calls) { sheet.is_full() }
   }
+  // The notebook is in order: no call has to wait for one that's below it.
+  claim every index, call in @calls { is_usable_after(@calls[..index], call, @solution) }
 
-// Refuses a notebook that doesn't lead to its solution step by step.
-pub fn Puzzle.of(calls: [Call], solution: Wiring) -> Puzzle? {
+// Refuses a notebook that doesn't lead to its solution call by call, with nothing harder than
+// `hardest`.
+pub fn Puzzle.of(calls: [Call], solution: Wiring, hardest: Technique) -> Puzzle? {
   claim if result is some(puzzle) { puzzle.calls == calls and puzzle.solution == solution }
 
   if not solution.fits_all(calls) { return none }
-  answer = worked_out(Sheet.blank(), calls, :narrowing)
+  answer = try worked_out_in_order(calls, hardest)
   if not answer.is_full() { return none }
 
   // Every mark of the answer was forced, so any wiring that fits the calls is this one.

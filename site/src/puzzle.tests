@@ -9,15 +9,33 @@ fn sample_calls() -> List<Call> {
 }
 
 fn sample_puzzle() -> Puzzle {
-  Puzzle.of(sample_calls(), sample_wiring()) else panic("refused")
+  Puzzle.of(sample_calls(), sample_wiring(), :narrowing) else panic("refused")
 }
 
 test "a notebook that leaves two cords in doubt is refused" {
-  expect Puzzle.of(sample_calls()[..14], sample_wiring()) is none
+  expect Puzzle.of(sample_calls()[..14], sample_wiring(), :narrowing) is none
 }
 
 test "a notebook with a call that didn't happen is refused" {
-  expect Puzzle.of(sample_calls() + [call(6, [red], 2)], sample_wiring()) is none
+  expect Puzzle.of(sample_calls() + [call(6, [red], 2)], sample_wiring(), :narrowing) is none
+}
+
+test "a notebook with a call that needs one below it is refused" {
+  var calls = sample_calls()
+  calls.swap(0, 5)
+  expect worked_out(Sheet.blank(), calls, :one_gap).is_full()
+  expect Puzzle.of(calls, sample_wiring(), :narrowing) is none
+}
+
+test "a notebook with a call that tells nothing new is refused" {
+  expect Puzzle.of(sample_calls() + [call(6, [red], 1)], sample_wiring(), :narrowing) is none
+}
+
+// On a blank sheet, a call that goes through red twice gives only crosses.
+test "a notebook that opens with too hard a call is refused" {
+  calls = [call(5, [red, red], 1)] + sample_calls()[..3] + sample_calls()[5..]
+  expect Puzzle.of(calls, sample_wiring(), :narrowing) is not none
+  expect Puzzle.of(calls, sample_wiring(), :one_middle) is none
 }
 
 test "a hint points out a wrong cross as well as a wrong tick" {

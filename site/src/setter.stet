@@ -39,7 +39,8 @@ pub fn set_puzzle(edition: Edition) -> Puzzle {
   loop {
     solution = random_wiring(edit rng)
     calls = write_notebook(edit rng, solution, edition.shift)
-    if suits(calls, edition.shift) and Puzzle.of(calls, solution) is some(puzzle) { return puzzle }
+    if not suits(calls, edition.shift) { continue }
+    if Puzzle.of(calls, solution, edition.shift.hardest) is some(puzzle) { return puzzle }
   }
 }
 
