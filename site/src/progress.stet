@@ -1,14 +1,16 @@
 // What's kept in the browser between visits: each notebook's marks, and where the player left off.
 import json { Json }
 import ./setter { Edition, Shift }
-import ./sheet { Mark, Sheet }
-import ./wiring { all_cords }
+import ./sheet { Mark, Sheet, Sign }
+import ./wiring { Cord, all_cords }
 
 pub type Progress {
   // The notebook that was last open in each shift, with the latest at the end.
   recent: List<Edition> = [],
   sheets: Map<Text, Text> = Map(),
 }
+  // Only `keep` can change any notebook's marks.
+  claim every pub method except [keep] { identical(@sheets, old @sheets) }
 
 pub Progress is Json
 
@@ -32,26 +34,64 @@ pub fn Progress.sheet(self, edition: Edition) -> Sheet {
 }
 
 pub fn Progress.keep(edit self, edition: Edition, sheet: Sheet) {
+  claim every cord: Cord { @sheet(edition).sign_at(cord) == sheet.sign_at(cord) }
+
+  // Playing one notebook never costs the player their work on another.
+  claim every other: Edition { other == edition or @sheet(other) == old @sheet(other) }
+
+  prove every other: Edition { other == edition or key_for(other) != key_for(edition) } by {
+    keys_differ(other, edition)
+  }
+
   @note_open(edition)
   @sheets[key_for(edition)] = encode(sheet)
 }
 
 fn key_for(edition: Edition) -> Text { "{edition.shift.name}-{edition.number}" }
 
-// A sheet takes one letter for each cell, so that thousands of them fit in a browser's storage.
-fn encode(sheet: Sheet) -> Text {
-  letters = all_cords().map(cord => match sheet.sign_at(cord) {
-    some(:tick) => "o"
-    some(:cross) => "x"
-    none => "."
-  })
+proof fn keys_differ(a: Edition, b: Edition) {
+  claim a == b or key_for(a) != key_for(b)
 
-  letters.join("")
+  distinct_ints_print_differently(a.number, b.number)
+}
+
+// A sheet takes one letter for each cell, so that thousands of them fit in a browser's storage.
+table letter_for(sign: Sign?) -> u8 {
+  some(:tick)  => 'o'
+  some(:cross) => 'x'
+  none         => '.'
+}
+
+spec fn stands_for(letters: [u8], sheet: Sheet) -> Bool {
+  letters == all_cords().map(cord => letter_for(sheet.sign_at(cord)))
+}
+
+fn encode(sheet: Sheet) -> Text {
+  claim stands_for(result, sheet)
+
+  var letters = ""
+  for cord in all_cords() { letters.push(letter_for(sheet.sign_at(cord))) }
+  letters
 }
 
 fn decode(letters: Str) -> Sheet {
+  claim every kept: Sheet {
+    if stands_for(letters, kept) {
+      every cord: Cord { result.sign_at(cord) == kept.sign_at(cord) }
+    }
+  }
+
   var sheet = Sheet.blank()
   for position, cord in all_cords() {
+    invariant every kept: Sheet {
+      if stands_for(letters, kept) {
+        every cell: Cord {
+          sheet.sign_at(cell)
+            == if all_cords()[..position].has(cell) { kept.sign_at(cell) } else { none }
+        }
+      }
+    }
+
     match letters.bytes.get(position) {
       some('o') => sheet.write(Mark { cord, sign: :tick })
       some('x') => sheet.write(Mark { cord, sign: :cross })

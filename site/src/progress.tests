@@ -13,6 +13,26 @@ test "a sheet is read back as it was kept, and only for its own notebook" (
   expect other == edition or saved.sheet(other) == Sheet.blank()
 }
 
+// A round trip can't tell if the letters, their order or the keys change, and old saves with them.
+test "a game that the first version saved still opens, and is saved the same way" with test_tabs {
+  red = ".o...." + "......" + "x....." + "......" + "......" + "......"
+  blue = "......" + "..x..." + "......" + "......" + "......" + "......"
+  green = "......" + "......" + "......" + "......" + "......" + "....o."
+  saved = `{"recent":[{"shift":"night","number":12}],"sheets":{"night-12":"`
+    + "{red}{blue}{green}"
+    + `"}}`
+
+  tab = open_tab("/")
+  tab.store(:local, "progress", saved)
+  tab.reload()
+  expect tab.is_visible("No. 12")
+  expect ticks(tab) == ["red-1-2", "green-6-5"] and crosses(tab) == ["red-3-1", "blue-2-3"]
+  tab.click("Clear the grids")
+  expect tab.stored(:local, "progress") != saved
+  tab.click("Undo")
+  expect tab.stored(:local, "progress") == saved
+}
+
 test "a reload keeps the marks, and goes to the first call that doesn't get through"
     with test_tabs {
   tab = open_tab("/")
