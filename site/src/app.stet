@@ -10,9 +10,18 @@ import ./grid { Grid }
 import ./help { Help }
 import ./notebook { Notebook }
 import ./picker { Picker }
+import ./play { Play }
+import ./progress { Progress }
 import ./status { Status }
 import ./tools { Tools }
 import ./wiring { Panel }
+
+// The puzzle changes only when the player asks for another, and never by a move, an undo or a hint.
+claim never uses Play.resume except [game.first_notebook, Picker, status.Solved]
+
+// Marks are only ever saved under the notebook that they were made in.
+claim never uses Progress.keep except [Play.keep_in]
+claim never uses Storage.set except [game.save, game.open, BellSwitch]
 
 view Page() {
   var listener = shortcuts.Listener()

@@ -1,12 +1,12 @@
 // The game that's being played, and everything that the player can do to it.
 import router
 import storage
-import extra/undo { History }
 import widgets/toasts
 import ./address { address_of, linked_edition }
 import ./bell
 import ./contradiction { contradictions }
 import ./hints
+import ./play { Play }
 import ./progress { Progress }
 import ./setter { Edition, Shift, set_puzzle }
 import ./sheet { Mark, Sheet, Sign }
@@ -16,13 +16,12 @@ import ./wording { unplugged_sentence }
 
 live saved = storage.slot("progress", Progress(), on.outside_change: take_other_tabs_marks())
 
-pub var edition = linked_edition() else @saved.value.last_open()
+var playing = first_notebook()
+pub live edition = @playing.edition
 pub live puzzle = set_puzzle(@edition)
-
-pub var sheet = @saved.value.sheet(@edition)
-var history = History<Sheet>.new()
-pub live can_undo = @history.can_undo()
-pub live can_redo = @history.can_redo()
+pub live sheet = @playing.sheet
+pub live can_undo = @playing.can_undo()
+pub live can_redo = @playing.can_redo()
 
 // What a plain click on a grid writes.
 pub var pen = Sign.tick
@@ -70,12 +69,14 @@ pub fn next_open_call() -> Size? {
 
 pub fn select_next_open() { select(next_open_call() else return) }
 
+fn first_notebook() -> Play {
+  Play.resume(linked_edition() else @saved.value.last_open(), @saved.value)
+}
+
 pub fn open(next: Edition) {
   if next == @edition { return }
-  @edition = next
-  @sheet = @saved.value.sheet(next)
+  @playing = Play.resume(next, @saved.value)
   @selected = first_open_call(@puzzle.calls, @sheet)
-  @history.clear()
   hints.close()
   @saved.change(progress => progress.note_open(next))
   router.replace(address_of(next))
@@ -107,33 +108,27 @@ pub fn clear() { make_move(Sheet.blank()) }
 pub fn make_move(next: Sheet) {
   if next == @sheet { return }
   hints.close_unless_it_outlasts(next)
-  @history.record(@sheet)
   connected_before = @connected_count
-  @sheet = next
+  @playing.make_move(next)
   save()
   if @is_solved { bell.ring(24) } else if @connected_count > connected_before { bell.ring(4) }
 }
 
 pub fn undo() {
   hints.close()
-  if @history.undo(edit @sheet) { save() }
+  if @playing.undo() { save() }
 }
 
 pub fn redo() {
   hints.close()
-  if @history.redo(edit @sheet) { save() }
+  if @playing.redo() { save() }
 }
 
 fn save() {
-  (open_edition, marked_sheet) = (@edition, @sheet)
-  @saved.change(progress => progress.keep(open_edition, marked_sheet))
+  current = @playing
+  @saved.change(progress => current.keep_in(edit progress))
 }
 
-// The history is dropped, since Undo would otherwise erase what the other tab did.
 fn take_other_tabs_marks() {
-  theirs = @saved.value.sheet(@edition)
-  if theirs == @sheet { return }
-  @sheet = theirs
-  @history.clear()
-  hints.close()
+  if @playing.catch_up(@saved.value) { hints.close() }
 }

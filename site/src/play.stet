@@ -1,0 +1,60 @@
+// The notebook that's open, with its marks and their history. They're one value so that no handler
+// can carry one notebook's marks, or its Undo, over to another.
+import extra/undo { History }
+import ./progress { Progress }
+import ./setter { Edition }
+import ./sheet { Sheet }
+import ./wiring { Cord }
+
+pub type Play { pub readonly edition: Edition, pub readonly sheet: Sheet, history: History<Sheet> }
+  // Nothing that's done in a notebook changes which puzzle it is.
+  claim every method { @edition == old @edition }
+
+// This is the only way to get a Play, and so the only way to change the puzzle.
+pub fn Play.resume(edition: Edition, progress: Progress) -> Play {
+  claim result.edition == edition and result.sheet == progress.sheet(edition)
+  claim not result.can_undo() and not result.can_redo()
+
+  Play { edition, sheet: progress.sheet(edition), history: History<Sheet>.new() }
+}
+
+pub fn Play.can_undo(self) -> Bool { @history.can_undo() }
+
+pub fn Play.can_redo(self) -> Bool { @history.can_redo() }
+
+pub fn Play.make_move(edit self, next: Sheet) {
+  claim @sheet == next and not @can_redo()
+
+  @history.record(@sheet)
+  @sheet = next
+}
+
+// Both return false if there was no move to take back or to make again.
+pub fn Play.undo(edit self) -> Bool { @history.undo(edit @sheet) }
+
+pub fn Play.redo(edit self) -> Bool { @history.redo(edit @sheet) }
+
+// Takes the marks that another tab has saved, and returns false if they're no different. The
+// history is dropped, since Undo would otherwise erase what the other tab did.
+pub fn Play.catch_up(edit self, progress: Progress) -> Bool {
+  claim @sheet == progress.sheet(@edition) and result == (@sheet != old @sheet)
+  claim if result { not @can_undo() and not @can_redo() } else { identical(self, old self) }
+
+  theirs = progress.sheet(@edition)
+  if theirs == @sheet { return false }
+  @sheet = theirs
+  @history.clear()
+  true
+}
+
+pub fn Play.keep_in(self, edit progress: Progress) {
+  claim every cord: Cord {
+    progress.sheet(@edition).sign_at(cord) == @sheet.sign_at(cord)
+  }
+
+  claim every other: Edition {
+    other == @edition or progress.sheet(other) == old progress.sheet(other)
+  }
+
+  progress.keep(@edition, @sheet)
+}
