@@ -8,6 +8,15 @@ import ./wiring { Cord }
 pub var advice: Advice? = none
 pub var is_explained = false
 
+// A hint is proved right for the sheet that it was made for. It mustn't stay up once it's stale.
+tested claim match @advice?.hint {
+  some(:mistake(mark)) => game.sheet.has(mark) and not mark.is_true_of(game.puzzle.solution)
+  some(:step(step)) => game.puzzle.first_mistake(game.sheet) is none
+    and step.marks.all(mark => mark.is_true_of(game.puzzle.solution))
+    and step.marks.any(mark => not game.sheet.knows(mark))
+  none => not @is_explained
+}
+
 pub fn is_hinted(cord: Cord) -> Bool {
   @is_explained and @advice is some(shown) and shown.marks.any(mark => mark.cord == cord)
 }
