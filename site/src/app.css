@@ -1,5 +1,5 @@
 .exchange {
-  padding: 0.75rem max(1.25rem, 50vw - 46rem) 1rem;
+  padding: 0.75rem max(1.25rem, 50vw - 46rem) 0.4rem;
   min-height: 100dvh;
   color: var(--ivory);
   background:

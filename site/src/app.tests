@@ -1,5 +1,5 @@
-import test_tabs { css, open_blank_tab, open_tab }
-import ./playing { cell }
+import test_tabs { BrowserTab, css, open_blank_tab, open_tab }
+import ./playing { cell, click_cells, first_answer, message }
 
 with test_tabs
 
@@ -18,14 +18,43 @@ test "on a phone nothing is cut off, and the drawing and the tools stay in view"
   }
 }
 
-test "on a laptop the whole game fits without scrolling" {
-  (width, height) = each((1130, 800), (1280, 800), (1366, 660), (1920, 1000))
-  tab = open_tab("/")
-  tab.resize(width, height)
-  for target in [css("#call-15"), css(".tools")] {
-    box = tab.bounding_box(target)
-    expect box.y + box.height <= F64(height)
+// These include both sides of each height at which the layout changes.
+const laptop_widths = [1121, 1130, 1280, 1366, 1440, 1536, 1920]
+const laptop_heights = [660, 700, 736, 737, 739, 740, 768, 800, 830, 900, 1000]
+
+// The sizes at which something ends outside the window, even if it's only the page's margin.
+fn sizes_that_scroll(tab: BrowserTab) -> List<(Int, Int)> {
+  var sizes = List<(Int, Int)>()
+  for width in laptop_widths {
+    for height in laptop_heights {
+      tab.resize(width, height)
+      boxes = ["li:last-child .entry", ".tools", ".exchange"].map(it => tab.bounding_box(css(it)))
+      is_too_tall = boxes.any(box => box.y + box.height > F64(height))
+      if is_too_tall or tab.overflows_horizontally(css("html")) { sizes.push((width, height)) }
+    }
   }
+
+  sizes
+}
+
+test "on a laptop the whole game fits without scrolling" {
+  set_time_limit(3m)
+  tab = open_tab(each("/", "/?shift=day&notebook=9999"))
+  expect tab.count(css(".entry")) == 15
+  expect sizes_that_scroll(tab) == []
+}
+
+test "on a laptop it still fits with a long hint, or once it's solved" {
+  set_time_limit(3m)
+  tab = open_tab("/?shift=night&notebook=1")
+  while not message(tab).contains("would put two cords in one socket") {
+    tab.click(if tab.is_visible("Write it in") { "Write it in" } else { "Hint" })
+  }
+
+  expect sizes_that_scroll(tab) == []
+  tab.click("Day")
+  click_cells(tab, first_answer)
+  expect tab.is_visible("All in order") and sizes_that_scroll(tab) == []
 }
 
 test "no run of clicks, keys and reloads breaks the page" {

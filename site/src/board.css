@@ -10,6 +10,8 @@
   touch-action: none;
 }
 
+/* The grids' cells take a quarter of the window's height, and the rest of the desk about 19rem. */
+.scale-wide { max-height: min(38vh, 75vh - 19rem) }
 .scale-narrow { --cord-width: 4.5px }
 
 .board :global(text) { text-anchor: middle; dominant-baseline: central }
