@@ -24,6 +24,20 @@ test "a call is lit from both ends, up to its gap" {
   expect tab.texts(css(".reached.wanted .who")) == ["florist"]
 }
 
+// Call 13 goes from line 5 through red, back through green, through blue and back through green.
+test "the way back from the subscriber is lit through several panels in turn" {
+  tab = open_tab("/?shift=night&notebook=1")
+  click_cells(tab, ["green-4-2", "blue-6-2", "green-6-1"])
+  tab.click(css("#call-13"))
+  expect sockets_on(tab, ".behind")
+    == "lamp-4 exit-4-4 entry-4-2 exit-3-2 entry-3-6 exit-2-6 entry-2-1 exit-1-1"
+
+  // Both green cords are drawn on both green panels, but each panel lights only its own.
+  expect sockets_on(tab, "#leg-2 .used .cloth") == "entry-2-1 exit-2-6"
+  expect sockets_on(tab, "#leg-4 .used .cloth") == "entry-4-2 exit-4-4"
+  expect tab.count(css(".cord")) == 5 and tab.count(css(".cord.used")) == 3
+}
+
 test "a panel shows all of its ticked cords, mirrored if it's crossed backward" {
   tab = open_tab("/")
   click_cells(tab, ["red-2-5"])
