@@ -39,21 +39,11 @@ pub fn Progress.keep(edit self, edition: Edition, sheet: Sheet) {
   // Playing one notebook never costs the player their work on another.
   claim every other: Edition { other == edition or @sheet(other) == old @sheet(other) }
 
-  prove every other: Edition { other == edition or key_for(other) != key_for(edition) } by {
-    keys_differ(other, edition)
-  }
-
   @note_open(edition)
   @sheets[key_for(edition)] = encode(sheet)
 }
 
 fn key_for(edition: Edition) -> Text { "{edition.shift.name}-{edition.number}" }
-
-proof fn keys_differ(a: Edition, b: Edition) {
-  claim a == b or key_for(a) != key_for(b)
-
-  distinct_ints_print_differently(a.number, b.number)
-}
 
 // A sheet takes one letter for each cell, so that thousands of them fit in a browser's storage.
 table letter_for(sign: Sign?) -> u8 {

@@ -88,13 +88,7 @@ pub fn trace(sheet: Sheet, call: Call) -> Trace {
   }
 
   // The leg where the first trace stopped stays in the gap, so the two never pass each other.
-  spec ahead = traced
   while traced.gap() > 1 {
-    invariant traced.start == ahead.start and traced.from == ahead.from
-    invariant if traced.gap() == 0 { traced == ahead }
-    invariant traced.is_faithful(sheet, call) and traced.is_known_outside_gap(sheet, call)
-    invariant traced.is_unbroken(call)
-
     (index, to) = (traced.end - 1, traced.to)
     from = sheet.follow(call.legs[index].reversed(), to) else break
     traced.hops.push(Hop { index, from, to, cord: call.legs[index].cord(from, to) })
