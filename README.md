@@ -38,39 +38,74 @@ link. Marks are kept in the browser. "How to play" lists the keys.
 
 ## The rules that it keeps
 
-These are proved:
+### Proved
 
 | Rule | Where, in site/src |
 |-|-|
 | Each input joins exactly one output, and each output exactly one input. | wiring.stet |
 | The grids never put two cords in one socket. Writing a mark changes nothing else, except that a tick unplugs the cords in its way. | sheet.stet |
-| A trace uses only ticked cords, and stops only where the next one isn't ticked. | trace.stet |
+| A trace uses only ticked cords, and stops only where the next one isn't ticked. Its cords join up leg by leg, from the line and from the subscriber, in the order that the drawing reads them. | trace.stet |
 | One wiring accounts for all of a puzzle's calls, and no other does. | puzzle.stet |
+| The notebook is in order. Each call can be used with only marks that follow from the calls above it. | puzzle.stet |
 | A puzzle counts as solved exactly when the ticks are that wiring's cords. | puzzle.stet |
 | Nobody gets stuck. In whatever order you work, an unsolved sheet has either a wrong mark, which Hint finds, or a next step. That step is new, and follows from your marks and at most one call. | puzzle.stet, deduction.stet, stuck.stet |
-| A contradiction is never a false alarm. Its marks are on your sheet, and no wiring agrees with them all and with the call that it names. A call that's traced through to the wrong person is always reported. | contradiction.stet |
+| A hinted step names a call that's in the notebook and lacks as many cords as the step says, or a row or a column with just the hinted cell left. Writing it in adds its marks and removes none. | puzzle.stet, deduction.stet |
+| A contradiction is never a false alarm. Its marks are on your sheet, and no wiring agrees with them all and with the call that it names. A sheet without mistakes has none. | contradiction.stet |
+| A contradiction blames just the cords involved. For a call, those are all the cords that carried it, and marks that shut its gap: at most one for a gap of one leg, or six for two. For a row or a column, it's one mark against each of that socket's cells. | contradiction.stet |
+| A contradiction is always found for a call that reaches the wrong person or is blocked in a gap of one or two legs, for a row or a column with no cell left, and for a whole wiring that doesn't fit the calls. | contradiction.stet |
+| A notebook's marks read back as they were kept, and keeping them changes no other notebook's. | progress.stet, play.stet |
+| No move, undo or redo changes which notebook is open. Opening one starts from its own saved marks, with nothing to undo, and so does taking in another tab's marks. | play.stet |
 
-The setter isn't proved. It proposes notebooks until `Puzzle.of` accepts one, so each puzzle is
-checked as it's made, and the proofs are about any that passes. A puzzle has one `Wiring`, which has
-no method that changes it, so the wiring is the same for every call.
+A puzzle has one `Wiring`, which has no method that changes it, so it's the same for every call.
 
-These are only tested:
+The compiler also holds every handler, including any that's added later, to the claims in app.stet.
+Once the page has loaded, only the picker and the buttons of a solved game open a notebook, so a move
+or a hint can't. Marks are kept only under the notebook that they were made in. And only `game.save`,
+`game.open` and the bell's switch write to the browser's storage.
 
-- That the setter finds a puzzle. All 29,997 were also made once, by hand.
-- That the notebook is in order: each call is usable once those above it have been worked out.
-- That each shift is as hard as it says, and has a backward call and one that crosses a panel twice.
-- That a blocked call or an empty row or column is reported, and that a full sheet with two cords
-  swapped shows a contradiction.
-- The wording of hints and contradictions, the drawing, the controls, saving and links.
+### Where the proofs stop
 
-No test listens to the bell. Saved games and links name only a shift and a number, so a change to
-the setter would change their puzzles. A test pins the first notebook of each shift to catch that.
+- The setter isn't proved. The proofs are about any puzzle that `Puzzle.of` accepts, and don't say
+  that it accepts any.
+- The blamed marks all bear on the contradiction, but needn't be the fewest that would show it. The
+  page shows one contradiction at a time.
+- The proofs about saving end at the `Progress` value. Its JSON, the browser's storage, and the lines
+  of `game.save` and `game.open` that hand it over are only tested. If two tabs save within a few
+  milliseconds of each other, one change may be lost.
+- The claim about opening a notebook lets off `game.first_notebook`. Only loading the page calls
+  that, and no claim stops a handler from doing so.
+- No claim says what a view draws, or which rule a control calls.
+
+### Checked as each puzzle is made
+
+`Puzzle.of` works down the notebook, and refuses it unless each call gives something new once those
+above it have been worked out, nothing harder than the shift allows is needed, and the grids end up
+full. The setter also checks that an easier shift's reasoning wouldn't do, and that there's a
+backward call and one that crosses a panel twice. It proposes notebooks until one passes.
+
+### Only tested
+
+- On all 29,997 notebooks: that the setter finishes, and that each is as it was published. Saves and
+  links name only a shift and a number, so they rely on that. The tests run as native code, and
+  slow/notebooks-in-javascript.sh repeats this in JavaScript. Run it after upgrading Stet.
+- On all of them too, by a plain solver that shares none of the game's reasoning: that each call is
+  new and usable in its turn, and that each is just as hard as its shift. The same test checks the
+  kinds of call, and that a panel has at most one straight cord.
+- That marks, hints, Undo, Redo, shifts and reloads in two tabs agree with a plain model, and that a
+  game saved by the first version still opens.
+- That a hint never stays up once it's wrong or used up. That's checked after every event in every
+  page test.
+- That the game fits without scrolling at 77 window sizes, from 1121×660 to 1920×1000, with the test
+  machine's fonts. A smaller window scrolls.
+- The wording of hints and contradictions, the drawing, the controls and links.
+
+No test listens to the bell.
 
 ## The code
 
 The rules are in the files above, and setter.stet makes the puzzles. game.stet and hints.stet hold
-the state, and progress.stet is what's saved. app.stet puts the views together, each of which has
-its style sheet beside it.
+the state, play.stet is the open notebook, and progress.stet is what's saved. app.stet puts the views
+together, each of which has its style sheet beside it.
 
 It uses Stet's look, icons, dialog, toasts, tooltips, shortcuts and extra/undo. It leaves
 extra/data_table and its grid, which are for records that are sorted, filtered and typed into: a
