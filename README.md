@@ -96,7 +96,7 @@ backward call and one that crosses a panel twice. It proposes notebooks until on
 - That a hint never stays up once it's wrong or used up. That's checked after every event in every
   page test.
 - That the game fits without scrolling at 77 window sizes, from 1121×660 to 1920×1000, with the test
-  machine's fonts. A smaller window scrolls.
+  machine's fonts. A smaller window may scroll.
 - The wording of hints and contradictions, the drawing, the controls and links.
 
 No test listens to the bell.
