@@ -53,6 +53,16 @@ test "two tabs share a sheet, and neither can undo the other's work" with test_t
   expect first.is_disabled("Undo") and not message(first).starts_with("Hint.")
 }
 
+test "a move in a tab that missed another's save keeps the marks of both" with test_tabs {
+  (tab, other) = (open_tab("/"), open_tab("/", browser: "other"))
+  click_cells(other, ["red-6-4", "blue-1-6"])
+  tab.store(:local, "progress", other.stored(:local, "progress"), is_heard: false)
+  tab.click(cell("green-4-1"))
+  expect ticks(tab) == ["red-6-4", "blue-1-6", "green-4-1"] and tab.is_disabled("Undo")
+  tab.reload()
+  expect ticks(tab) == ["red-6-4", "blue-1-6", "green-4-1"]
+}
+
 test "damaged storage doesn't stop the game" with test_tabs {
   tab = open_tab("/")
   tab.store(
