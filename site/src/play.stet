@@ -6,7 +6,13 @@ import ./setter { Edition }
 import ./sheet { Sheet }
 import ./wiring { Cord }
 
-pub type Play { pub readonly edition: Edition, pub readonly sheet: Sheet, history: History<Sheet> }
+pub type Play {
+  pub readonly edition: Edition,
+  pub readonly sheet: Sheet,
+  // The sheet as it was before the latest move, undo or redo.
+  previous: Sheet,
+  history: History<Sheet>,
+}
   // Nothing that's done in a notebook changes which puzzle it is.
   claim every method { @edition == old @edition }
 
@@ -14,8 +20,10 @@ pub type Play { pub readonly edition: Edition, pub readonly sheet: Sheet, histor
 pub fn Play.resume(edition: Edition, progress: Progress) -> Play {
   claim result.edition == edition and result.sheet == progress.sheet(edition)
   claim not result.can_undo() and not result.can_redo()
+  claim result.previous == result.sheet
 
-  Play { edition, sheet: progress.sheet(edition), history: History<Sheet>.new() }
+  sheet = progress.sheet(edition)
+  Play { edition, sheet, previous: sheet, history: History<Sheet>.new() }
 }
 
 pub fn Play.can_undo(self) -> Bool { @history.can_undo() }
@@ -23,26 +31,37 @@ pub fn Play.can_undo(self) -> Bool { @history.can_undo() }
 pub fn Play.can_redo(self) -> Bool { @history.can_redo() }
 
 pub fn Play.make_move(edit self, next: Sheet) {
-  claim @sheet == next and not @can_redo()
+  claim @sheet == next and @previous == old @sheet and not @can_redo()
 
   @history.record(@sheet)
-  @sheet = next
+  (@previous, @sheet) = (@sheet, next)
 }
 
 // Both return false if there was no move to take back or to make again.
-pub fn Play.undo(edit self) -> Bool { @history.undo(edit @sheet) }
+pub fn Play.undo(edit self) -> Bool {
+  claim @previous == old @sheet
 
-pub fn Play.redo(edit self) -> Bool { @history.redo(edit @sheet) }
+  @previous = @sheet
+  @history.undo(edit @sheet)
+}
+
+pub fn Play.redo(edit self) -> Bool {
+  claim @previous == old @sheet
+
+  @previous = @sheet
+  @history.redo(edit @sheet)
+}
 
 // Takes the marks that another tab has saved, and returns false if they're no different. The
 // history is dropped, since Undo would otherwise erase what the other tab did.
 pub fn Play.catch_up(edit self, progress: Progress) -> Bool {
   claim @sheet == progress.sheet(@edition) and result == (@sheet != old @sheet)
   claim if result { not @can_undo() and not @can_redo() } else { identical(self, old self) }
+  claim if result { @previous == @sheet }
 
   theirs = progress.sheet(@edition)
   if theirs == @sheet { return false }
-  @sheet = theirs
+  (@previous, @sheet) = (theirs, theirs)
   @history.clear()
   true
 }
@@ -50,6 +69,19 @@ pub fn Play.catch_up(edit self, progress: Progress) -> Bool {
 pub fn Play.keep_in(self, edit progress: Progress) {
   claim every cord: Cord {
     progress.sheet(@edition).sign_at(cord) == @sheet.sign_at(cord)
+  }
+
+  // Whatever another tab has saved, a cell that this move didn't touch stays as it was saved,
+  // unless it held a cord in a socket that the move has plugged.
+  claim every cord: Cord {
+    saved = (old progress).sheet(@edition).sign_at(cord)
+    if @sheet.sign_at(cord) == @previous.sign_at(cord) {
+      is_unplugged = saved == :tick and any other: Cord {
+        @sheet.is_ticked(other) and not @previous.is_ticked(other) and other.clashes_with(cord)
+      }
+
+      progress.sheet(@edition).sign_at(cord) == if is_unplugged { none } else { saved }
+    }
   }
 
   claim every other: Edition {

@@ -63,6 +63,27 @@ test "a move in a tab that missed another's save keeps the marks of both" with t
   expect ticks(tab) == ["red-6-4", "blue-1-6", "green-4-1"]
 }
 
+test "every kind of move in such a tab changes only the cells that it touched" with test_tabs {
+  (steps, expected) = each<(List<Text>, List<Text>)>(
+    ([cell("blue-1-1")], ["blue-1-1", "green-6-6"]),
+    ([cell("blue-1-2")], ["blue-1-2", "green-6-6"]),
+    (["Undo"], ["blue-1-1"]),
+    (["Redo"], ["blue-1-1", "green-5-5", "green-6-6"]),
+    (["Clear the grids"], ["blue-1-1"]),
+    (["Hint", "Explain", "Rub it out"], ["blue-1-1"]),
+  )
+
+  (tab, other) = (open_tab("/"), open_tab("/", browser: "other"))
+  for target in [cell("green-6-6"), cell("green-5-5"), "Undo"] { tab.click(target) }
+  click_cells(other, ["green-6-6", "blue-1-1"])
+  other.right_click(cell("red-2-2"))
+  tab.store(:local, "progress", other.stored(:local, "progress"), is_heard: false)
+  for step in steps { tab.click(step) }
+  expect ticks(tab) == expected and crosses(tab) == ["red-2-2"]
+  tab.reload()
+  expect ticks(tab) == expected and crosses(tab) == ["red-2-2"]
+}
+
 test "damaged storage doesn't stop the game" with test_tabs {
   tab = open_tab("/")
   tab.store(
