@@ -54,6 +54,7 @@ link. Marks are kept in the browser. "How to play" lists the keys.
 | A contradiction blames just the cords involved. For a call, those are all the cords that carried it, and marks that shut its gap: at most one for a gap of one leg, or six for two. For a row or a column, it's one mark against each of that socket's cells. | contradiction.stet |
 | A contradiction is always found for a call that reaches the wrong person or is blocked in a gap of one or two legs, for a row or a column with no cell left, and for a whole wiring that doesn't fit the calls. | contradiction.stet |
 | A notebook's marks read back as they were kept, and keeping them changes no other notebook's. | progress.stet, play.stet |
+| Saving a move, an undo or a redo writes just the cells that it changed. Marks that another tab has saved meanwhile stay, unless a new tick unplugs them. | play.stet |
 | No move, undo or redo changes which notebook is open. Opening one starts from its own saved marks, with nothing to undo, and so does taking in another tab's marks. | play.stet |
 
 A puzzle has one `Wiring`, which has no method that changes it, so it's the same for every call.
@@ -71,7 +72,7 @@ or a hint can't. Marks are kept only under the notebook that they were made in. 
   page shows one contradiction at a time.
 - The proofs about saving end at the `Progress` value. Its JSON, the browser's storage, and the lines
   of `game.save` and `game.open` that hand it over are only tested. If two tabs save within a few
-  milliseconds of each other, one change may be lost.
+  milliseconds of each other, one of the two moves may be lost.
 - The claim about opening a notebook lets off `game.first_notebook`. Only loading the page calls
   that, and no claim stops a handler from doing so.
 - No claim says what a view draws, or which rule a control calls.

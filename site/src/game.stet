@@ -127,6 +127,7 @@ pub fn redo() {
 fn save() {
   current = @playing
   @saved.change(progress => current.keep_in(edit progress))
+  take_other_tabs_marks()
 }
 
 fn take_other_tabs_marks() {

@@ -66,9 +66,19 @@ pub fn Play.catch_up(edit self, progress: Progress) -> Bool {
   true
 }
 
+// Makes the latest move on the saved sheet, which may have marks that this tab hasn't heard of.
 pub fn Play.keep_in(self, edit progress: Progress) {
   claim every cord: Cord {
-    progress.sheet(@edition).sign_at(cord) == @sheet.sign_at(cord)
+    if @sheet.sign_at(cord) != @previous.sign_at(cord) {
+      progress.sheet(@edition).sign_at(cord) == @sheet.sign_at(cord)
+    }
+  }
+
+  // If no other tab has been at this notebook, what's saved is just what the player sees.
+  claim if (old progress).sheet(@edition) == @previous {
+    every cord: Cord {
+      progress.sheet(@edition).sign_at(cord) == @sheet.sign_at(cord)
+    }
   }
 
   // Whatever another tab has saved, a cell that this move didn't touch stays as it was saved,
@@ -88,5 +98,7 @@ pub fn Play.keep_in(self, edit progress: Progress) {
     other == @edition or progress.sheet(other) == old progress.sheet(other)
   }
 
-  progress.keep(@edition, @sheet)
+  var merged = progress.sheet(@edition)
+  merged.repeat_move(@previous, @sheet)
+  progress.keep(@edition, merged)
 }

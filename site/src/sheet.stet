@@ -132,6 +132,38 @@ pub fn Sheet.write(edit self, mark: Mark) {
   @grids[Int(cord.panel)][cord.input - 1][cord.output - 1] = mark.sign
 }
 
+// Writes or rubs out each cell in which `after` differs from `before`.
+pub fn Sheet.repeat_move(edit self, before: Sheet, after: Sheet) {
+  claim every cord: Cord {
+    @sign_at(cord) == sign_after_move(old self, before, after, cord, all_cords())
+  }
+
+  for position, cord in all_cords() {
+    invariant every cell: Cord {
+      @sign_at(cell) == sign_after_move(old self, before, after, cell, all_cords()[..position])
+    }
+
+    if after.sign_at(cord) == before.sign_at(cord) { continue }
+    if after.sign_at(cord) is some(sign) { @write(Mark { cord, sign }) } else { @erase(cord) }
+  }
+}
+
+// What a cell of `start` holds once a move has been repeated on the cells in `done`.
+spec fn sign_after_move(
+  start: Sheet,
+  before: Sheet,
+  after: Sheet,
+  cell: Cord,
+  done: [Cord],
+) -> Sign? {
+  if done.has(cell) and after.sign_at(cell) != before.sign_at(cell) { return after.sign_at(cell) }
+  is_unplugged = start.is_ticked(cell) and any other in done {
+    after.is_ticked(other) and not before.is_ticked(other) and other.clashes_with(cell)
+  }
+
+  if is_unplugged { none } else { start.sign_at(cell) }
+}
+
 pub fn Sheet.of(marks: [Mark]) -> Sheet {
   var sheet = Sheet.blank()
   for mark in marks { sheet.write(mark) }
