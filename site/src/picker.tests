@@ -31,6 +31,12 @@ test "each shift remembers its notebook, and a new visit opens the latest" {
   expect open_notebook(open_tab("/")) == "Night No. 2"
 }
 
+test "a notebook that was opened by a link is still there after a look at another shift" {
+  tab = open_tab("/?shift=night&notebook=500")
+  for label in ["Day", "Night"] { tab.click(label) }
+  expect open_notebook(tab) == "Night No. 500"
+}
+
 test "a copied link opens the same puzzle for a friend, without the marks" {
   tab = open_tab("/?shift=night&notebook=9999")
   expect tab.is_disabled("Next notebook")
