@@ -37,6 +37,43 @@ test "a notebook that was opened by a link is still there after a look at anothe
   expect open_notebook(tab) == "Night No. 500"
 }
 
+type Choice = shift(Shift) | next | previous | reload
+type Choices = List<Choice> where it.size <= 8
+
+test "each shift goes back to the notebook that it last showed, however that was opened" (
+  linked: Edition,
+  choices: Choices,
+) {
+  set_time_limit(2m)
+  tab = open_tab("/?shift={linked.shift.name}&notebook={linked.number}")
+  var shift = linked.shift, numbers: List<Int> = [1, 1, 1]
+  numbers[Int(shift)] = linked.number
+  for choice in choices {
+    match choice {
+      :shift(chosen) => {
+        tab.click(chosen.title)
+        shift = chosen
+      }
+      :next => if numbers[Int(shift)] < 9999 {
+        tab.click("Next notebook")
+        numbers[Int(shift)] += 1
+      }
+      :previous => if numbers[Int(shift)] > 1 {
+        tab.click("Previous notebook")
+        numbers[Int(shift)] -= 1
+      }
+      :reload => tab.reload()
+    }
+
+    expect open_notebook(tab) == "{shift.title} No. {numbers[Int(shift)]}"
+  }
+
+  for last in Shift.all {
+    tab.click(last.title)
+    expect open_notebook(tab) == "{last.title} No. {numbers[Int(last)]}"
+  }
+}
+
 test "a copied link opens the same puzzle for a friend, without the marks" {
   tab = open_tab("/?shift=night&notebook=9999")
   expect tab.is_disabled("Next notebook")
