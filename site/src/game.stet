@@ -74,11 +74,18 @@ fn first_notebook() -> Play {
 }
 
 pub fn open(next: Edition) {
-  if next == @edition { return }
+  left = copy @edition
+  if next == left { return }
   @playing = Play.resume(next, @saved.value)
   @selected = first_open_call(@puzzle.calls, @sheet)
   hints.close()
-  @saved.change(progress => progress.note_open(next))
+
+  // The notebook that's being left hasn't been noted yet if a link opened it.
+  @saved.change(progress => {
+    progress.note_open(left)
+    progress.note_open(next)
+  })
+
   router.replace(address_of(next))
 }
 

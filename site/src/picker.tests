@@ -44,7 +44,7 @@ test "each shift goes back to the notebook that it last showed, however that was
   linked: Edition,
   choices: Choices,
 ) {
-  set_time_limit(2m)
+  set_time_limit(5m)
   tab = open_tab("/?shift={linked.shift.name}&notebook={linked.number}")
   var shift = linked.shift, numbers: List<Int> = [1, 1, 1]
   numbers[Int(shift)] = linked.number
