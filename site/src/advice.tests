@@ -24,6 +24,13 @@ test "two missing cords are explained by the numbers that each can take" {
   )
 }
 
+test "a cord that a call runs along twice is hinted once" {
+  marks = [
+    cross(:red, 1, 3), cross(:red, 2, 3), cross(:red, 3, 4), cross(:red, 3, 5), cross(:red, 3, 6),
+  ]
+  expect advice_on(marks, [call(3, [red, red], 3)]).marks == [tick(:red, 3, 3)]
+}
+
 test "the last cell of a column is explained by its output" {
   advice = advice_on([1, 2, 3, 5, 6].map(input => cross(:blue, input, 1)), [])
   expect advice.nudge == "A column of the blue grid has only one cell left."
