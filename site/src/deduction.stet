@@ -17,7 +17,15 @@ pub type Technique =
 // What a step is drawn from. A call is named by its place in the notebook.
 pub type Source = call(index: Size) | jack(Jack)
 
-pub data Step { source: Source, technique: Technique, marks: List<Mark> }
+pub type Step {
+  pub readonly source: Source,
+  pub readonly technique: Technique,
+  pub readonly marks: List<Mark>,
+}
+  // No cell comes up twice, since a player who wrote a mark twice would rub it out.
+  claim every later in 0..@marks.size {
+    every earlier in 0..later { @marks[earlier].cord != @marks[later].cord }
+  }
 
 pub fn Step.write_on(self, edit sheet: Sheet) {
   claim every cord: Cord {
