@@ -49,7 +49,7 @@ link. Marks are kept in the browser. "How to play" lists the keys.
 | The notebook is in order. Each call can be used with only marks that follow from the calls above it. | puzzle.stet |
 | A puzzle counts as solved exactly when the ticks are that wiring's cords. | puzzle.stet |
 | Nobody gets stuck. In whatever order you work, an unsolved sheet has either a wrong mark, which Hint finds, or a next step. That step is new, and follows from your marks and at most one call. | puzzle.stet, deduction.stet, stuck.stet |
-| A hinted step names a call that's in the notebook and lacks as many cords as the step says, or a row or a column with just the hinted cell left. Writing it in adds its marks and removes none. | puzzle.stet, deduction.stet |
+| A hinted step names a call that's in the notebook and lacks as many cords as the step says, or a row or a column with just the hinted cell left. It names no cell twice. Writing it in adds its marks and removes none. | puzzle.stet, deduction.stet |
 | A contradiction is never a false alarm. Its marks are on your sheet, and no wiring agrees with them all and with the call that it names. A sheet without mistakes has none. | contradiction.stet |
 | A contradiction blames just the cords involved. For a call, those are all the cords that carried it, and marks that shut its gap: at most one for a gap of one leg, or six for two. For a row or a column, it's one mark against each of that socket's cells. | contradiction.stet |
 | A contradiction is always found for a call that reaches the wrong person or is blocked in a gap of one or two legs, for a row or a column with no cell left, and for a whole wiring that doesn't fit the calls. | contradiction.stet |

@@ -190,10 +190,11 @@ fn step_from_span(sheet: Sheet, span: Span, source: Source) -> Step? {
   }
 
   if only_socket(socket => span.can_pass(sheet, socket)) is some(middle) {
-    marks: List<Mark> = [
-      Mark { cord: span.cord_into(middle), sign: :tick },
-      Mark { cord: span.cord_out_of(middle), sign: :tick },
-    ]
+    (into, out_of) = (span.cord_into(middle), span.cord_out_of(middle))
+    var marks: List<Mark> = [Mark { cord: into, sign: :tick }]
+
+    // A call that crosses one panel twice running may use the same cord both times.
+    if out_of != into { marks.push(Mark { cord: out_of, sign: :tick }) }
     return Step { source, technique: :one_middle, marks }
   }
 
@@ -205,6 +206,10 @@ fn step_from_span(sheet: Sheet, span: Span, source: Source) -> Step? {
 // The cords that are still allowed, but touch a middle socket that the call can't pass through.
 fn dead_ends(sheet: Sheet, span: Span) -> List<Cord> {
   claim every cord in result { sheet.allows(cord) and is_dead_end(sheet, span, cord) }
+  claim every later in 0..result.size {
+    every earlier in 0..later { result[earlier] != result[later] }
+  }
+
   claim every middle: Socket {
     if result.is_empty() and not span.can_pass(sheet, middle) {
       not sheet.allows(span.cord_into(middle)) and not sheet.allows(span.cord_out_of(middle))
