@@ -1,5 +1,5 @@
 #!/usr/bin/env python3
-"""Photographs one cell of a grid in several states, and fails if two of them look the same.
+"""Photographs one cell of a grid in each of its states, and fails if two of them look the same.
 
 Page tests can't compare pictures, so this drives Chromium itself, through its debugging pipe.
 """
@@ -7,11 +7,21 @@ import functools, http.server, itertools, json, os, subprocess, sys, tempfile, t
 
 # In the first notebook, call 1 needs just this cord.
 CELL = "#cell-red-6-4"
-HINT = ".tools > button:last-child"
+TICK, CROSS = ("click", CELL), ("contextmenu", CELL)
+EXPLAINED_HINT = [("click", ".tools > button:last-child")] * 2
+ANOTHER_CALL = ("click", "#call-2")
 
 # The steps that bring the cell to each state from a blank sheet.
 STATES = {
-    "hinted": [("click", HINT), ("click", HINT)],
+    "blank": [],
+    "ruled out": [("click", "#cell-red-1-4")],
+    "ticked": [TICK, ANOTHER_CALL],
+    "ticked and on the call's route": [TICK],
+    "ticked and blamed": [TICK, ("click", "#cell-red-4-1"), ANOTHER_CALL],
+    "crossed": [CROSS, ("contextmenu", "#cell-blue-1-6"), ANOTHER_CALL],
+    "crossed and blamed": [CROSS],
+    "hinted": EXPLAINED_HINT,
+    "hinted as a mistake": [CROSS, *EXPLAINED_HINT],
 }
 
 
@@ -109,8 +119,12 @@ def faults(browser, origin):
     # If pictures differed by chance, the comparisons below would prove nothing.
     if pictures_of(browser, origin, STATES["hinted"]) != pictures["hinted"]:
         yield "the same state gave two different pictures"
-    for state, (plain, focused) in pictures.items():
-        if plain == focused:
+    for first, second in itertools.combinations(STATES, 2):
+        if pictures[first][0] == pictures[second][0]:
+            yield f"a cell that's {first} looks like one that's {second}"
+    unfocused = [plain for plain, _ in pictures.values()]
+    for state, (_, focused) in pictures.items():
+        if focused in unfocused:
             yield f"the focus doesn't show on a cell that's {state}"
 
 
