@@ -38,7 +38,6 @@ tr:hover > th[scope=row] { color: #fff }
 }
 
 .cell :global(svg) { width: 1.15rem; height: 1.15rem; stroke-width: 3 }
-.cell:focus-visible { outline: 2px solid #fff; outline-offset: 0 }
 
 .cell[data-look=ticked] { color: var(--bakelite); background: var(--cord) }
 .cell.on-route { box-shadow: inset 0 0 0 2px var(--lamp), 0 0 9px #ffc94daa }
@@ -54,6 +53,9 @@ tr:hover > th[scope=row] { color: #fff }
 .cell.blamed[data-look=crossed] { color: var(--fault) }
 
 .cell.hinted { z-index: 1; outline: 2px dashed var(--hint); outline-offset: 0 }
+
+/* This comes after the other outlines, so that none of them hides it. */
+.cell:focus-visible { outline: 2px solid #fff; outline-offset: 0 }
 
 /* A blank cell holds an unseen copy of the pen's mark, which shows faintly under the pointer. */
 @media (hover: hover) {
