@@ -14,6 +14,13 @@ test "a click ticks a cell and rules out its row and column, and another rubs it
   expect tab.count(css("[data-look=blank]")) == 108
 }
 
+// A high-contrast theme overrides colors, so it would show a mark that's only transparent.
+test "a blank cell shows no mark" {
+  tab = open_tab("/")
+  tab.click(cell("red-1-1"))
+  expect tab.is_visible(css("#cell-red-1-1 svg")) and not tab.is_visible(css("#cell-red-2-2 svg"))
+}
+
 test "the cross pen crosses, and a right click writes the other mark" {
   tab = open_tab("/")
   tab.right_click(cell("red-1-1"))
