@@ -24,6 +24,9 @@ STATES = {
     "hinted as a mistake": [CROSS, *EXPLAINED_HINT],
 }
 
+# Each theme's value for the media feature forced-colors.
+THEMES = {"the page's own colors": "none", "a high-contrast theme": "active"}
+
 
 def element(selector):
     return f"document.querySelector('{selector}')"
@@ -69,7 +72,7 @@ class Browser:
         for _ in range(2):
             self.evaluate("new Promise(requestAnimationFrame)")
 
-    def open_afresh(self, origin):
+    def open_afresh(self, origin, forced_colors):
         """Opens the page in a new tab that has no saved marks, and no animations."""
         self.context = self.ask("Target.createBrowserContext")
         target = self.ask("Target.createTarget", url="about:blank", **self.context)
@@ -77,7 +80,10 @@ class Browser:
         window = {"width": 1280, "height": 800, "deviceScaleFactor": 1, "mobile": False}
         self.ask("Emulation.setDeviceMetricsOverride", **window)
         self.ask("Emulation.setFocusEmulationEnabled", enabled=True)
-        media = [{"name": "prefers-reduced-motion", "value": "reduce"}]
+        media = [
+            {"name": "prefers-reduced-motion", "value": "reduce"},
+            {"name": "forced-colors", "value": forced_colors},
+        ]
         self.ask("Emulation.setEmulatedMedia", features=media)
         self.ask("Page.navigate", url=origin)
         for _ in range(600):
@@ -101,9 +107,9 @@ class Browser:
         self.process.wait()
 
 
-def pictures_of(browser, origin, steps):
+def pictures_of(browser, origin, forced_colors, steps):
     """The cell after the steps, without the focus and then with it."""
-    browser.open_afresh(origin)
+    browser.open_afresh(origin, forced_colors)
     for event, selector in steps:
         browser.act(selector, f"dispatchEvent(new MouseEvent('{event}', {{bubbles: true}}))")
     plain = browser.photograph()
@@ -113,11 +119,12 @@ def pictures_of(browser, origin, steps):
     return plain, focused
 
 
-def faults(browser, origin):
-    pictures = {state: pictures_of(browser, origin, steps) for state, steps in STATES.items()}
+def faults(browser, origin, forced_colors):
+    play = functools.partial(pictures_of, browser, origin, forced_colors)
+    pictures = {state: play(steps) for state, steps in STATES.items()}
 
     # If pictures differed by chance, the comparisons below would prove nothing.
-    if pictures_of(browser, origin, STATES["hinted"]) != pictures["hinted"]:
+    if play(STATES["hinted"]) != pictures["hinted"]:
         yield "the same state gave two different pictures"
     for first, second in itertools.combinations(STATES, 2):
         if pictures[first][0] == pictures[second][0]:
@@ -137,10 +144,15 @@ def main():
     files = functools.partial(QuietFiles, directory=os.environ["SITE"])
     server = http.server.ThreadingHTTPServer(("127.0.0.1", 0), files)
     threading.Thread(target=server.serve_forever, daemon=True).start()
+    origin = f"http://127.0.0.1:{server.server_port}"
     with tempfile.TemporaryDirectory(ignore_cleanup_errors=True) as profile:
         browser = Browser(profile)
         try:
-            found = list(faults(browser, f"http://127.0.0.1:{server.server_port}"))
+            found = [
+                f"In {theme}, {fault}."
+                for theme, forced_colors in THEMES.items()
+                for fault in faults(browser, origin, forced_colors)
+            ]
         finally:
             browser.close()
     sys.exit("\n".join(found) or 0)
