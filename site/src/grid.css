@@ -29,7 +29,7 @@ tr:hover > th[scope=row] { color: #fff }
   height: clamp(1.75rem, min(4.1vh, max(4vw, 2rem)), 2.75rem);
   min-height: 0;
   padding: 0;
-  color: transparent;
+  color: #ffffff66;
   background: color-mix(in srgb, var(--cord) 13%, #2f2820);
   border-radius: 4px;
   cursor: pointer;
@@ -58,7 +58,15 @@ tr:hover > th[scope=row] { color: #fff }
 .cell:focus-visible { outline: 2px solid #fff; outline-offset: 0 }
 
 /* A blank cell holds an unseen copy of the pen's mark, which shows faintly under the pointer. */
-@media (hover: hover) {
+.cell[data-look=blank] :global(svg) { visibility: hidden }
+
+@media (hover: hover) and (forced-colors: none) {
   .cell:hover { filter: brightness(1.25) }
-  .cell[data-look=blank]:hover { color: #ffffff66 }
+  .cell[data-look=blank]:hover :global(svg) { visibility: visible }
+}
+
+/* A high-contrast theme drops shadows and colors, so borders take their place. */
+@media (forced-colors: active) {
+  .cell.on-route { border: 3px solid }
+  .cell.blamed { border: 5px double }
 }

@@ -115,6 +115,11 @@ li { margin: 0; border-bottom: 1px solid var(--rule) }
 
 @keyframes stamp { from { scale: 2.4; opacity: 0 } }
 
+/* A high-contrast theme leaves the chosen call its ink, but takes away the paper behind it. */
+@media (forced-colors: active) {
+  .entry[aria-current] { background: #f4db95 }
+}
+
 @media (max-width: 30rem) {
   .headings, .entry { grid-template-columns: 1.9rem 1.7rem 1fr 4.4rem 1rem; gap: 0.1rem; padding-right: 0.25rem }
   .rings { gap: 0.2rem; font-size: 0.92rem }
