@@ -18,6 +18,33 @@ test "on a phone nothing is cut off, and the drawing and the tools stay in view"
   }
 }
 
+// The message in this hint is as long as any that following the hints leads to.
+fn open_long_hint() -> BrowserTab {
+  tab = open_tab("/?shift=night&notebook=2")
+  for _ in 0..2 {
+    for label in ["Hint", "Explain", "Write it in"] { tab.click(label) }
+  }
+
+  for label in ["Hint", "Explain"] { tab.click(label) }
+  expect message(tab).contains("Meeting at 2 or 4 would put two cords in one socket.")
+  tab
+}
+
+fn is_focus_covered(tab: BrowserTab) -> Bool {
+  focus = tab.bounding_box(css(":focus"))
+  tab.bounding_boxes(css(".drawing, .says, .does")).any(box => box.overlaps(focus))
+}
+
+test "in a narrow window a long hint doesn't cover the cell that has the focus" {
+  tab = open_long_hint()
+  tab.resize(390, 640)
+  tab.focus(cell("red-1-1"))
+  for _ in 0..5 {
+    tab.press("down")
+    expect not is_focus_covered(tab)
+  }
+}
+
 // These include both sides of each height at which the layout changes.
 const laptop_widths = [1121, 1130, 1280, 1366, 1440, 1536, 1920]
 const laptop_heights = [660, 700, 736, 737, 739, 740, 768, 800, 830, 900, 1000]
