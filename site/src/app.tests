@@ -30,7 +30,19 @@ fn open_long_hint() -> BrowserTab {
   tab
 }
 
+// Call 12 has four legs, so it can blame eight marks, which is the most that any call can.
+fn open_long_contradiction() -> BrowserTab {
+  tab = open_tab("/?shift=night&notebook=1")
+  click_cells(tab, ["blue-1-3", "green-4-2"])
+  for output in 1..=6 { tab.right_click(cell("red-1-{output}")) }
+  tab.click(css("#call-12"))
+  expect tab.count(css(".message .mark")) == 8
+  tab
+}
+
+// The drawing, the message and the tools stay in view, over whatever scrolls past.
 fn is_focus_covered(tab: BrowserTab) -> Bool {
+  if tab.count(css(".says :focus, .does :focus")) == 1 { return false }
   focus = tab.bounding_box(css(":focus"))
   tab.bounding_boxes(css(".drawing, .says, .does")).any(box => box.overlaps(focus))
 }
@@ -42,6 +54,25 @@ test "in a narrow window a long hint doesn't cover the cell that has the focus" 
   for _ in 0..5 {
     tab.press("down")
     expect not is_focus_covered(tab)
+  }
+}
+
+test "in a narrow window nothing covers the focus, wherever the keys take it" {
+  set_time_limit(5m)
+  tab = if each(true, false) { open_long_hint() } else { open_long_contradiction() }
+  (width, height) = each((340, 580), (641, 580), (1120, 745))
+  tab.resize(width, height)
+  tab.focus(css("#call-1"))
+  for (key, goal) in [("tab", ".does :focus"), ("shift+tab", "#call-1:focus")] {
+    while tab.count(css(goal)) == 0 {
+      tab.press(key)
+      expect not is_focus_covered(tab)
+      if tab.count(css(".cell:focus")) == 0 { continue }
+      for _ in 0..5 {
+        tab.press(if key == "tab" { "down" } else { "up" })
+        expect not is_focus_covered(tab)
+      }
+    }
   }
 }
 
@@ -82,6 +113,11 @@ test "on a laptop it still fits with a long hint, or once it's solved" {
   tab.click("Day")
   click_cells(tab, first_answer)
   expect tab.is_visible("All in order") and sizes_that_scroll(tab) == []
+}
+
+test "on a laptop it still fits with a long contradiction" {
+  set_time_limit(3m)
+  expect sizes_that_scroll(open_long_contradiction()) == []
 }
 
 test "no run of clicks, keys and reloads breaks the page" {
