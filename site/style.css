@@ -17,9 +17,13 @@
   --hint: #dcc4ff;
 }
 
-/* Whatever gets the focus is scrolled clear of the drawing and the tools. */
+/* Whatever gets the focus is scrolled clear of the drawing, the tools and the longest message. */
 @media (max-width: 70rem) and (min-height: 36rem) {
-  html { scroll-padding-block: 38vh 8rem }
+  html { scroll-padding-block: calc(38vh + 0.75rem) 11rem }
+}
+
+@media (max-width: 40rem) and (min-height: 36rem) {
+  html { scroll-padding-bottom: 15rem }
 }
 
 /* Notices appear over the notebook, where they hide nothing that is being worked on. */
