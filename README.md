@@ -73,8 +73,6 @@ or a hint can't. Marks are kept only under the notebook that they were made in. 
 - The proofs about saving end at the `Progress` value. Its JSON, the browser's storage, and the lines
   of `game.save` and `game.open` that hand it over are only tested. If two tabs save within a few
   milliseconds of each other, one of the two moves may be lost.
-- The claim about opening a notebook lets off `game.first_notebook`. Only loading the page calls
-  that, and no claim stops a handler from doing so.
 - No claim says what a view draws, or which rule a control calls.
 
 ### Checked as each puzzle is made

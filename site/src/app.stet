@@ -17,7 +17,7 @@ import ./tools { Tools }
 import ./wiring { Panel }
 
 // The puzzle changes only when the player asks for another, and never by a move, an undo or a hint.
-claim never uses Play.resume except [game.first_notebook, Picker, status.Solved]
+claim never uses Play.resume except [game.playing, Picker, status.Solved]
 
 // Marks are only ever saved under the notebook that they were made in.
 claim never uses Progress.keep except [Play.keep_in]
