@@ -6,11 +6,32 @@ through blue, and rang the baker". Work out all eighteen cords, without ever gue
 
     stet run --watch    # serves it at http://127.0.0.1:8080
     stet test           # needs Node 22.15 or later, and Chromium
+    stet test --scripts # also needs Python 3.10 or later
     stet prove
     stet release        # writes the site to site/dist
 
 It's written in Stet, whose pages are experimental. It has only been tried in Chromium, and not with
 a screen reader.
+
+## Open questions
+
+The brief settles none of these.
+
+1. **Should marks outlast a crash?** A browser that's killed can lose its last minute of moves, and
+   of two moves made in two tabs at the same instant, only one is kept. `storage.records` would mend
+   the first, and the second for different notebooks. But saves would have to be moved, and a
+   rollback wouldn't see the new ones.
+2. **Should the page say more when saving goes wrong?** If storage is full, it says so once, and
+   doesn't warn again on leaving. If a save can't be read, every notebook opens blank without a
+   word, though the text is kept under "progress.unread". It could keep a warning up in both cases.
+3. **Should "Clear the grids" ask first?** Undo brings the marks back, but not after a reload, a
+   change of notebook or another tab's move.
+4. **Should contradictions show sooner?** A call with a gap of three or four legs is never checked.
+   Five steps into a notebook, a wrong tick shows at once a little over half the time by day and in
+   the evening, and a third of the time at night. Looking further would be harder to explain.
+5. **Should the bare address stay with its notebook?** It opens whichever was last used in any tab,
+   so a reload can change the puzzle. So does a link that names no notebook. Rewriting the address
+   as the page loads would stop that, but a bookmark would then always open that one notebook.
 
 ## How to play
 
@@ -44,12 +65,12 @@ link. Marks are kept in the browser. "How to play" lists the keys.
 |-|-|
 | Each input joins exactly one output, and each output exactly one input. | wiring.stet |
 | The grids never put two cords in one socket. Writing a mark changes nothing else, except that a tick unplugs the cords in its way. | sheet.stet |
-| A trace uses only ticked cords, and stops only where the next one isn't ticked. Its cords join up leg by leg, from the line and from the subscriber, in the order that the drawing reads them. | trace.stet |
+| A trace uses only ticked cords. It stops only where the next one isn't ticked, or where the way back from the subscriber reaches the leg that stopped the way out. Its cords join up leg by leg, from the line and from the subscriber, in the order that the drawing reads them. | trace.stet |
 | One wiring accounts for all of a puzzle's calls, and no other does. | puzzle.stet |
 | The notebook is in order. Each call can be used with only marks that follow from the calls above it. | puzzle.stet |
 | A puzzle counts as solved exactly when the ticks are that wiring's cords. | puzzle.stet |
 | Nobody gets stuck. In whatever order you work, an unsolved sheet has either a wrong mark, which Hint finds, or a next step. That step is new, and follows from your marks and at most one call. | puzzle.stet, deduction.stet, stuck.stet |
-| A hinted step names a call that's in the notebook and lacks as many cords as the step says, or a row or a column with just the hinted cell left. It names no cell twice. Writing it in adds its marks and removes none. | puzzle.stet, deduction.stet |
+| A hinted step names a call that's in the notebook and has a gap of as many legs as the step says, or a row or a column with just the hinted cell left. It names no cell twice. Writing it in adds its marks and removes none. | puzzle.stet, deduction.stet |
 | A contradiction is never a false alarm. Its marks are on your sheet, and no wiring agrees with them all and with the call that it names. A sheet without mistakes has none. | contradiction.stet |
 | A contradiction blames just the cords involved. For a call, those are all the cords that carried it, and marks that shut its gap: at most one for a gap of one leg, or six for two. For a row or a column, it's one mark against each of that socket's cells. | contradiction.stet |
 | A contradiction is always found for a call that reaches the wrong person or is blocked in a gap of one or two legs, for a row or a column with no cell left, and for a whole wiring that doesn't fit the calls. | contradiction.stet |
@@ -73,6 +94,7 @@ or a hint can't. Marks are kept only under the notebook that they were made in. 
 - The proofs about saving end at the `Progress` value. Its JSON, the browser's storage, and the lines
   of `game.save` and `game.open` that hand it over are only tested. If two tabs save within a few
   milliseconds of each other, one of the two moves may be lost.
+- No claim says which sheet Undo or Redo brings back, or which notebook a shift reopens.
 - No claim says what a view draws, or which rule a control calls.
 
 ### Checked as each puzzle is made
@@ -91,11 +113,14 @@ backward call and one that crosses a panel twice. It proposes notebooks until on
   new and usable in its turn, and that each is just as hard as its shift. The same test checks the
   kinds of call, and that a panel has at most one straight cord.
 - That marks, hints, Undo, Redo, shifts and reloads in two tabs agree with a plain model, and that a
-  game saved by the first version still opens.
+  game saved by the first version still opens. That each shift reopens its last notebook.
 - That a hint never stays up once it's wrong or used up. That's checked after every event in every
   page test.
 - That the game fits without scrolling at 77 window sizes, from 1121×660 to 1920×1000, with the test
   machine's fonts. A smaller window may scroll.
+- That in a narrow window, the drawing, the message and the tools don't cover what has the focus.
+- That each state of a cell looks different and shows the focus, in a high-contrast theme too.
+  test/cell-looks.py compares pictures of them.
 - The wording of hints and contradictions, the drawing, the controls and links.
 
 No test listens to the bell.
