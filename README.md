@@ -29,9 +29,9 @@ The brief settles none of these.
 4. **Should contradictions show sooner?** A call with a gap of three or four legs is never checked.
    Five steps into a notebook, a wrong tick shows at once a little over half the time by day and in
    the evening, and a third of the time at night. Looking further would be harder to explain.
-5. **Should the bare address stay with its notebook?** It opens whichever was last used in any tab,
-   so a reload can change the puzzle. So does a link that names no notebook. Rewriting the address
-   as the page loads would stop that, but a bookmark would then always open that one notebook.
+5. **Should a tab always stay with its notebook?** An address that names none opens whichever was
+   last used in any tab, so a reload there can change the puzzle. Rewriting the address as the page
+   loads would stop that, but a bookmark would then always open that one notebook.
 
 ## How to play
 
