@@ -13,26 +13,6 @@ through blue, and rang the baker". Work out all eighteen cords, without ever gue
 It's written in Stet, whose pages are experimental. It has only been tried in Chromium, and not with
 a screen reader.
 
-## Open questions
-
-The brief settles none of these.
-
-1. **Should marks outlast a crash?** A browser that's killed can lose its last minute of moves, and
-   of two moves made in two tabs at the same instant, only one is kept. `storage.records` would mend
-   the first, and the second for different notebooks. But saves would have to be moved, and a
-   rollback wouldn't see the new ones.
-2. **Should the page say more when saving goes wrong?** If storage is full, it says so once, and
-   doesn't warn again on leaving. If a save can't be read, every notebook opens blank without a
-   word, though the text is kept under "progress.unread". It could keep a warning up in both cases.
-3. **Should "Clear the grids" ask first?** Undo brings the marks back, but not after a reload, a
-   change of notebook or another tab's move.
-4. **Should contradictions show sooner?** A call with a gap of three or four legs is never checked.
-   Five steps into a notebook, a wrong tick shows at once a little over half the time by day and in
-   the evening, and a third of the time at night. Looking further would be harder to explain.
-5. **Should a tab always stay with its notebook?** An address that names none opens whichever was
-   last used in any tab, so a reload there can change the puzzle. Rewriting the address as the page
-   loads would stop that, but a bookmark would then always open that one notebook.
-
 ## How to play
 
 - **Choose a call** in the notebook. The drawing lights it from both ends, as far as your cords go.
@@ -44,7 +24,46 @@ The brief settles none of these.
   find the one number at which two missing cords can meet. At night, that takes crosses too.
 
 Each shift has 9,999 numbered notebooks, which are the same for everyone and can be shared by a
-link. Marks are kept in the browser. "How to play" lists the keys.
+link. If a link has a shift or a number but names no notebook, the page says so, and which one it
+opened. Marks are kept in the browser. "How to play" lists the keys.
+
+## The logbook
+
+It's kept with the marks, and is the same in every tab. For each shift it lists the begun notebooks
+and then the solved ones, and opens any notebook by its number.
+
+- **A hint counts** once each time that it appears. Explaining or following it adds nothing, and
+  nothing lowers the count.
+- **A notebook is solved** from the first moment that its ticks are the answer. Its record is the
+  count as it stood then, and is "unaided" if that was none. A sign then shows beside its number.
+- **A notebook is begun** if it isn't solved, and has a mark or a counted hint.
+- **A notebook with marks from before the logbook** is listed for good, with "hints not recorded",
+  and is never unaided. One whose grids had been cleared has no marks, so it starts afresh.
+- **The winning message** gives the record, and offers the shift's next unsolved notebook, going
+  round from 9999 to 1.
+
+These must always hold:
+
+- A notebook is listed as solved only if its ticks have been the answer, and from then on its record
+  never changes.
+- A notebook is unaided only if no hint was shown for it, in any tab, before it was first solved.
+- Playing one notebook never changes another's marks or record, and looking at the logbook changes
+  none.
+
+## Limits
+
+- **A crash can lose work.** A browser that's killed can lose its last minute of moves, hint counts
+  and records. Of two moves or hints in two tabs at the same instant, only one may be kept.
+- **Trouble with saving is quiet.** If storage is full, the page says so once, and doesn't warn again
+  on leaving. If a save can't be read, every notebook opens blank and the logbook is empty, without
+  a word, though the text is kept under "progress.unread".
+- **"Clear the grids" doesn't ask first.** Undo brings the marks back, but not after a reload, a
+  change of notebook or another tab's move.
+- **A contradiction can take a while to show.** A call with a gap of three or four legs is never
+  checked. Five steps into a notebook, a wrong tick shows at once a little over half the time by day
+  and in the evening, and a third of the time at night.
+- **An address that names no notebook** opens whichever was last used in any tab, so a reload there
+  can change the puzzle.
 
 ## What the brief left open
 
