@@ -98,6 +98,10 @@ pub fn Play.keep_in(self, edit progress: Progress) {
     other == @edition or progress.sheet(other) == old progress.sheet(other)
   }
 
+  claim every other: Edition {
+    other == @edition or progress.record(other) == old progress.record(other)
+  }
+
   var merged = progress.sheet(@edition)
   merged.repeat_move(@previous, @sheet)
   progress.keep(@edition, merged)

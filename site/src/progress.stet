@@ -1,6 +1,8 @@
-// What's kept in the browser between visits: each notebook's marks, and where the player left off.
+// What's kept in the browser between visits: each notebook's marks and record, and where the
+// player left off.
 import json { Json }
-import ./setter { Edition, Shift }
+import ./record { Record }
+import ./setter { Edition, Shift, set_puzzle }
 import ./sheet { Mark, Sheet, Sign }
 import ./wiring { Cord, all_cords }
 
@@ -8,9 +10,27 @@ pub type Progress {
   // The notebook that was last open in each shift, with the latest at the end.
   recent: List<Edition> = [],
   sheets: Map<Text, Text> = Map(),
+  // A sheet that has no record was saved before there was a logbook.
+  records: Map<Text, Record> = Map(),
 }
   // Only `keep` can change any notebook's marks.
   claim every pub method except [keep] { identical(@sheets, old @sheets) }
+  // Only a move or a hint can change a record.
+  claim every pub method except [keep, count_hint] {
+    every edition: Edition { @record(edition) == old @record(edition) }
+  }
+  // Once a notebook is solved, its record never changes.
+  claim every pub method {
+    every edition: Edition {
+      if (old @record(edition)).is_solved { @record(edition) == old @record(edition) }
+    }
+  }
+  // A notebook that has had a hint, or may have, never comes to be unaided.
+  claim every pub method {
+    every edition: Edition {
+      if @record(edition).hints == 0 { (old @record(edition)).hints == 0 }
+    }
+  }
 
 pub Progress is Json
 
@@ -33,14 +53,48 @@ pub fn Progress.sheet(self, edition: Edition) -> Sheet {
   decode(@sheets.get(key_for(edition)) else return Sheet.blank())
 }
 
+pub fn Progress.record(self, edition: Edition) -> Record {
+  if @records.get(key_for(edition)) is some(record) { return record }
+  sheet = @sheet(edition)
+  if sheet == Sheet.blank() { return Record { hints: 0 } }
+  Record { hints: none, is_solved: is_answer(edition, sheet) }
+}
+
 pub fn Progress.keep(edit self, edition: Edition, sheet: Sheet) {
   claim every cord: Cord { @sheet(edition).sign_at(cord) == sheet.sign_at(cord) }
+  claim @record(edition).hints == (old @record(edition)).hints
+  claim @record(edition).is_solved
+    == ((old @record(edition)).is_solved or is_answer(edition, sheet))
 
   // Playing one notebook never costs the player their work on another.
   claim every other: Edition { other == edition or @sheet(other) == old @sheet(other) }
+  claim every other: Edition { other == edition or @record(other) == old @record(other) }
 
+  var record = @record(edition)
+  record.is_solved = record.is_solved or is_answer(edition, sheet)
   @note_open(edition)
   @sheets[key_for(edition)] = encode(sheet)
+  @records[key_for(edition)] = record
+}
+
+pub fn Progress.count_hint(edit self, edition: Edition) {
+  spec before = old @record(edition)
+  claim @record(edition).is_solved == before.is_solved
+  claim match before.hints {
+    some(count) if not before.is_solved => @record(edition).hints is some(now) and now == count + 1
+    else => @record(edition) == before
+  }
+
+  claim every other: Edition { other == edition or @record(other) == old @record(other) }
+
+  @records[key_for(edition)] = @record(edition).with_a_hint()
+}
+
+// Setting a puzzle takes a millisecond or two, so that's only done for a full sheet.
+pub fn is_answer(edition: Edition, sheet: Sheet) -> Bool {
+  claim result == sheet.spells(set_puzzle(edition).solution)
+
+  sheet.is_full() and set_puzzle(edition).is_solved_by(sheet)
 }
 
 fn key_for(edition: Edition) -> Text { "{edition.shift.name}-{edition.number}" }

@@ -1,5 +1,6 @@
 import test_tabs { css, open_tab }
 import ./playing { cell, chosen_call, click_cells, crosses, message, ticks }
+import ./samples { answer, cross, day, earlier_progress }
 
 test "a sheet is read back as it was kept, and only for its own notebook" (
   marks: List<Mark>,
@@ -14,7 +15,7 @@ test "a sheet is read back as it was kept, and only for its own notebook" (
 }
 
 // A round trip can't tell if the letters, their order or the keys change, and old saves with them.
-test "a game that the first version saved still opens, and is saved the same way" with test_tabs {
+test "a game that the first version saved still opens, and keeps its letters" with test_tabs {
   red = ".o...." + "......" + "x....." + "......" + "......" + "......"
   blue = "......" + "..x..." + "......" + "......" + "......" + "......"
   green = "......" + "......" + "......" + "......" + "......" + "....o."
@@ -30,7 +31,45 @@ test "a game that the first version saved still opens, and is saved the same way
   tab.click("Clear the grids")
   expect tab.stored(:local, "progress") != saved
   tab.click("Undo")
-  expect tab.stored(:local, "progress") == saved
+  expect tab.stored(:local, "progress")
+    == saved.replace(`"}}`, `"},"records":{"night-12":{"solved":false}}}`)
+}
+
+test "a record keeps the count as it stood when the notebook was first solved" {
+  var progress = Progress()
+  hints = each(0, 1, 12)
+  for _ in 0..hints { progress.count_hint(day(1)) }
+  progress.keep(day(1), answer(day(2)))
+  expect progress.record(day(1)) == Record { hints }
+  progress.keep(day(1), answer(day(1)))
+  progress.keep(day(1), Sheet.blank())
+  progress.count_hint(day(1))
+  progress.keep(day(1), answer(day(1)))
+  expect progress.record(day(1)) == Record { hints, is_solved: true }
+  expect progress.record(day(2)) == Record { hints: 0 }
+}
+
+test "marks from before the logbook have no count, even once they're cleared" {
+  (sheet, expected) = each(
+    (answer(day(1)), Record { hints: none, is_solved: true }),
+    (answer(day(2)), Record { hints: none }),
+    (Sheet.of([cross(:red, 1, 1)]), Record { hints: none }),
+    (Sheet.blank(), Record { hints: 0 }),
+  )
+
+  var progress = earlier_progress([(day(1), sheet)])
+  expect progress.record(day(1)) == expected
+  progress.keep(day(1), Sheet.blank())
+  expect progress.record(day(1)) == expected
+}
+
+test "records are read as this version saved them" {
+  progress = json.decode<Progress>(
+    `{"records":{"day-1":{"hints":2,"solved":true},"day-2":{"solved":true},"day-3":{"hints":1}}}`
+  )
+  expect progress.record(day(1)) == Record { hints: 2, is_solved: true }
+  expect progress.record(day(2)) == Record { hints: none, is_solved: true }
+  expect progress.record(day(3)) == Record { hints: 1 }
 }
 
 test "a reload keeps the marks, and goes to the first call that doesn't get through"

@@ -1,6 +1,9 @@
 // Small values that several test files share.
-import ./sheet { Mark }
-import ./wiring { Call, Cord, Leg, Panel, Socket, Wiring }
+import json
+import ./progress { Progress }
+import ./setter { Edition, Number, set_puzzle }
+import ./sheet { Mark, Sheet }
+import ./wiring { Call, Cord, Leg, Panel, Socket, Wiring, all_cords }
 
 pub const red = Leg { panel: :red }
 pub const blue = Leg { panel: :blue }
@@ -21,4 +24,28 @@ pub fn tick(panel: Panel, input: Socket, output: Socket) -> Mark {
 
 pub fn cross(panel: Panel, input: Socket, output: Socket) -> Mark {
   Mark { cord: cord(panel, input, output), sign: :cross }
+}
+
+pub fn day(number: Number) -> Edition { Edition { shift: :day, number } }
+
+pub fn answer(edition: Edition) -> Sheet {
+  solution = set_puzzle(edition).solution
+  Sheet.of(all_cords().filter(cord => solution.has(cord)).map(cord => Mark { cord, sign: :tick }))
+}
+
+// A sheet as the version before the logbook wrote it.
+fn earlier_letters(sheet: Sheet) -> Text {
+  all_cords()
+    .map(cord => match sheet.sign_at(cord) { some(:tick) => "o"; some(:cross) => "x"; none => "." })
+    .join("")
+}
+
+// What that version would have saved of these games.
+pub fn earlier_save(games: [(Edition, Sheet)]) -> Text {
+  sheets = Map.of(games, ((it, sheet)) => ("{it.shift.name}-{it.number}", earlier_letters(sheet)))
+  `{"recent":[],"sheets":` + json.encode(sheets) + "}"
+}
+
+pub fn earlier_progress(games: [(Edition, Sheet)]) -> Progress {
+  json.try_decode<Progress>(earlier_save(games)) else panic("a bad sample")
 }
