@@ -3,6 +3,7 @@ import icons { Icon }
 import widgets/shortcuts
 import widgets/toasts
 import widgets/tooltips
+import ./advice { advice_for }
 import ./bell { BellSwitch }
 import ./board { Board }
 import ./game
@@ -15,13 +16,18 @@ import ./progress { Progress }
 import ./status { Status }
 import ./tools { Tools }
 import ./wiring { Panel }
+import ./hints
 
 // The puzzle changes only when the player asks for another, and never by a move, an undo or a hint.
 claim never uses Play.resume except [game.playing, Picker, status.Solved]
 
 // Marks are only ever saved under the notebook that they were made in.
 claim never uses Progress.keep except [Play.keep_in]
-claim never uses Storage.set except [game.save, game.open, BellSwitch]
+claim never uses Storage.set except [game.save, game.open, game.count_hint, BellSwitch]
+
+// No hint is shown without being counted, and only asking for one adds to a count.
+claim before advice_for(_, _, _) { game.count_hint called }
+claim never uses Progress.count_hint except [hints.ask]
 
 view Page() {
   var listener = shortcuts.Listener()

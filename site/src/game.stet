@@ -22,6 +22,7 @@ pub live puzzle = set_puzzle(@edition)
 pub live sheet = @playing.sheet
 pub live can_undo = @playing.can_undo()
 pub live can_redo = @playing.can_redo()
+pub live record = @saved.value.record(@edition)
 
 // What a plain click on a grid writes.
 pub var pen = Sign.tick
@@ -129,6 +130,12 @@ pub fn undo() {
 pub fn redo() {
   hints.close()
   if @playing.redo() { save() }
+}
+
+pub fn count_hint() {
+  current = copy @edition
+  @saved.change(progress => progress.count_hint(current))
+  take_other_tabs_marks()
 }
 
 fn save() {

@@ -28,6 +28,10 @@ pub fn ask() {
     return
   }
 
+  if game.is_solved { return }
+
+  // This may bring in another tab's marks, so it comes before the hint is chosen.
+  game.count_hint()
   hint = game.puzzle.hint(game.sheet) else return
   if hint is :step(step) and step.source is :call(index) { game.select(index) }
   @advice = advice_for(hint, game.sheet, game.puzzle.calls)

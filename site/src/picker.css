@@ -1,5 +1,6 @@
 .stepper { display: flex; align-items: center }
 .edition { min-width: 3.6rem; font: 600 1.1rem var(--font-heading); text-align: center }
+.seal { display: grid; margin-left: 0.15rem; font-size: 1.1rem; color: var(--lamp) }
 
 @media (max-width: 40rem) {
   .segmented :global(svg) { display: none }

@@ -5,6 +5,7 @@ import widgets/toasts
 import ./address { address_of }
 import ./game
 import ./setter { Edition, Shift }
+import ./wording { solved_phrase }
 
 table shift_icon(shift: Shift) -> Drawing {
   :day     => icons.sun
@@ -33,6 +34,12 @@ pub view Picker() {
   <div class="stepper">
     <Turn label="Previous notebook" icon={icons.chevron_left} to={game.edition.plus(-1)}/>
     <span class="edition">"No. {game.edition.number}"</span>
+    if game.record.is_solved {
+      label = "Solved {solved_phrase(game.record)}"
+      <span class="seal" role="img" aria-label={label} data-tip={label}>
+        <Icon name={icons.badge_check}/>
+      </span>
+    }
     <Turn label="Next notebook" icon={icons.chevron_right} to={game.edition.plus(1)}/>
   </div>
   <button

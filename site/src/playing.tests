@@ -1,5 +1,5 @@
 // Steps and readings that the page tests share.
-import test_tabs { BrowserTab, css }
+import test_tabs { BrowserTab, css, open_tab }
 
 // Takes a cord as its panel, input and output, as in "red-6-4".
 pub fn cell(cord: Str) -> Text { css("#cell-{cord}") }
@@ -74,3 +74,16 @@ pub const first_answer: [Str] = [
   "red-1-3", "blue-6-1", "blue-3-2", "red-3-2", "red-5-5", "green-2-5", "blue-2-5", "green-3-6",
   "blue-5-3", "green-6-3",
 ]
+
+// What the sign beside the notebook's number says, if it's there.
+pub fn seal(tab: BrowserTab) -> Text? {
+  if tab.count(css(".seal")) == 0 { none } else { tab.name_of(css(".seal")) }
+}
+
+// Opens the page in a browser that has this saved already.
+pub fn open_with_save(saved: Str, address: Str = "/") -> BrowserTab {
+  tab = open_tab("/")
+  tab.store(:local, "progress", saved)
+  tab.visit(address)
+  tab
+}

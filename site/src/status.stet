@@ -59,11 +59,14 @@ view LastCords() {
 }
 
 view Solved() {
+  found =
+    "You’ve found all eighteen cords, and no other wiring fits these {game.traces.size} calls."
+
   <Message
     tone={:good}
     icon={icons.party_popper}
     title="The switchboard is mapped!"
-    text="You’ve found all eighteen cords, and no other wiring fits these {game.traces.size} calls."
+    text="{found} The logbook has it as solved {wording.solved_phrase(game.record)}."
   >
     if Shift.all.get(Int(game.edition.shift) + 1) is some(harder) {
       <button on.click={game.open_shift(harder)}>"Try the {harder.name} shift"</button>

@@ -1,5 +1,6 @@
 // Puts calls, cords and deductions into words.
 import ./contradiction { Contradiction }
+import ./record { Record }
 import ./sheet { Mark, Sheet }
 import ./subscribers { subscriber_at }
 import ./trace { Trace, trace }
@@ -25,6 +26,18 @@ pub fn listed(items: [Text], conjunction: Str = "and") -> Text {
 
 pub fn unplugged_sentence(cords: [Cord]) -> Text {
   "Unplugged {listed(cords.map(cord_name))}. A socket holds only one cord."
+}
+
+pub fn hints_phrase(record: Record) -> Text {
+  count = record.hints else return "hints not recorded"
+  if record.is_unaided() { return "unaided" }
+  hints = if count == 0 { "no hints" } else { count.with_noun("hint", "hints") }
+  if record.is_solved { "with {hints}" } else { hints }
+}
+
+// What follows "solved", as in "solved with 2 hints".
+pub fn solved_phrase(record: Record) -> Text {
+  if record.hints is none { "with {hints_phrase(record)}" } else { hints_phrase(record) }
 }
 
 // Says how far a call has been traced, and leaves the deduction to the player.

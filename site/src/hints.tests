@@ -1,0 +1,66 @@
+import test_tabs { open_tab }
+import ./playing { cell, click_cells, first_answer, message, open_with_save, seal, ticks }
+import ./samples { answer, day, earlier_save }
+
+with test_tabs
+
+test "a hint counts when it appears, and not when it's explained, followed or undone" {
+  (steps, record) = each<(List<Text>, Text)>(
+    (["Hint", "Hint", "Hint", "Close the hint"], "with 1 hint"),
+    (["Hint", "Explain", "Write it in", "Undo", "Redo", "Clear the grids"], "with 1 hint"),
+    (["Hint", "Close the hint", "Hint", "Close the hint"], "with 2 hints"),
+    ([cell("red-1-1"), "Hint", "Explain", "Rub it out"], "with 1 hint"),
+    (["Next notebook", "Hint", "Previous notebook", "Night", "Hint", "Day"], "unaided"),
+  )
+
+  tab = open_tab("/")
+  tab.click("Turn the bell off")
+  for step in steps { tab.click(step) }
+  tab.reload()
+  click_cells(tab, first_answer[..17])
+  expect seal(tab) is none
+  tab.click(cell(first_answer[17]))
+  expect message(tab).ends_with("The logbook has it as solved {record}.")
+  expect seal(tab) == "Solved {record}"
+}
+
+test "the hint that writes the last cord counts, and H on a solved game doesn't" {
+  tab = open_tab("/")
+  click_cells(tab, first_answer[..17])
+  for label in ["Hint", "Explain", "Write it in"] { tab.click(label) }
+  tab.press("h")
+  expect message(tab).ends_with("solved with 1 hint.")
+}
+
+test "a tab that missed another's hint still counts it" {
+  (tab, other) = (open_tab("/"), open_tab("/", browser: "other"))
+  for each_tab in [tab, other] { click_cells(each_tab, first_answer[..17]) }
+  other.click("Hint")
+  tab.store(:local, "progress", other.stored(:local, "progress"), is_heard: false)
+  tab.click(cell(first_answer[17]))
+  expect seal(tab) == "Solved with 1 hint"
+}
+
+test "a tab that missed another's move gives a hint for the newest marks" {
+  (tab, other) = (open_tab("/"), open_tab("/", browser: "other"))
+  other.click(cell("red-6-4"))
+  tab.store(:local, "progress", other.stored(:local, "progress"), is_heard: false)
+  tab.click("Hint")
+  expect ticks(tab) == ["red-6-4"] and message(tab).starts_with("Hint. Look at call 2.")
+}
+
+test "a hint counts even while the browser can't save" {
+  tab = open_tab("/")
+  tab.set_storage_full(true)
+  tab.click("Hint")
+  tab.set_storage_full(false)
+  click_cells(tab, first_answer)
+  tab.reload()
+  expect seal(tab) == "Solved with 1 hint"
+}
+
+test "a game that was solved before the logbook has no count" {
+  tab = open_with_save(earlier_save([(day(1), answer(day(1)))]))
+  expect message(tab).ends_with("solved with hints not recorded.")
+  expect seal(tab) == "Solved with hints not recorded"
+}
