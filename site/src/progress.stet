@@ -2,9 +2,9 @@
 // player left off.
 import json { Json }
 import ./record { Record }
-import ./setter { Edition, Shift, set_puzzle }
+import ./setter { Edition, Shift, last_number, set_puzzle }
 import ./sheet { Mark, Sheet, Sign }
-import ./wiring { Cord, all_cords }
+import ./wiring { Cord, all_cords, cord_total }
 
 pub type Progress {
   // The notebook that was last open in each shift, with the latest at the end.
@@ -88,6 +88,32 @@ pub fn Progress.count_hint(edit self, edition: Edition) {
   claim every other: Edition { other == edition or @record(other) == old @record(other) }
 
   @records[key_for(edition)] = @record(edition).with_a_hint()
+}
+
+// The record of a full sheet from before the logbook is slow to work out, since that takes its
+// puzzle. So whatever goes through a whole shift waits for `check` to write it down.
+pub fn Progress.awaits_check(self, edition: Edition) -> Bool {
+  key = key_for(edition)
+  letters = @sheets.get(key) else return false
+  not @records.has(key) and letters.bytes.count(it => it == letter_for(:tick)) >= cord_total
+}
+
+pub fn Progress.awaiting_check(self) -> List<Edition> {
+  var found = List<Edition>()
+  for shift in Shift.all {
+    for number in 1..=last_number {
+      edition = Edition { shift, number }
+      if @awaits_check(edition) { found.push(edition) }
+    }
+  }
+
+  found
+}
+
+pub fn Progress.check(edit self, edition: Edition) {
+  claim not @awaits_check(edition)
+
+  @records[key_for(edition)] = @record(edition)
 }
 
 // Setting a puzzle takes a millisecond or two, so that's only done for a full sheet.

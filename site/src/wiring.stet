@@ -1,6 +1,7 @@
 // The hidden wiring of the three panels, and how a call passes through it.
 
 pub const socket_count = 6
+pub const cord_total = 3 * socket_count
 pub const max_legs = 4
 
 // Inputs, outputs, lines and subscribers share their numbers. So a call that leaves one panel at
