@@ -23,7 +23,7 @@ claim never uses Play.resume except [game.playing, Picker, status.Solved]
 
 // Marks are only ever saved under the notebook that they were made in.
 claim never uses Progress.keep except [Play.keep_in]
-claim never uses Storage.set except [game.save, game.open, game.count_hint, BellSwitch]
+claim never uses Storage.set except [game.save, game.open, game.count_hint, game.check, BellSwitch]
 
 // No hint is shown without being counted, and only asking for one adds to a count.
 claim before advice_for(_, _, _) { game.count_hint called }

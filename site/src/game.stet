@@ -15,6 +15,7 @@ import ./wiring { Call, Cord }
 import ./wording { unplugged_sentence }
 
 live saved = storage.slot("progress", Progress(), on.outside_change: take_other_tabs_marks())
+pub live logged = @saved.value
 
 var playing = first_notebook()
 pub live edition = @playing.edition
@@ -22,7 +23,7 @@ pub live puzzle = set_puzzle(@edition)
 pub live sheet = @playing.sheet
 pub live can_undo = @playing.can_undo()
 pub live can_redo = @playing.can_redo()
-pub live record = @saved.value.record(@edition)
+pub live record = @logged.record(@edition)
 
 // What a plain click on a grid writes.
 pub var pen = Sign.tick
@@ -135,6 +136,25 @@ pub fn redo() {
 pub fn count_hint() {
   current = copy @edition
   @saved.change(progress => progress.count_hint(current))
+  take_other_tabs_marks()
+}
+
+// A few at a time, so that the game can be played meanwhile.
+const checks_at_once = 50
+
+task check_earlier_games {
+  run while @logged.is_any_awaiting_check()
+
+  loop {
+    batch = @logged.awaiting_check(checks_at_once)
+    if batch.is_empty() { return }
+    check(batch)
+    await sleep(10ms)
+  }
+}
+
+fn check(editions: [Edition]) {
+  @saved.change(progress => for each in editions { progress.check(each) })
   take_other_tabs_marks()
 }
 

@@ -1,10 +1,8 @@
 import json
-import ./samples { answer, cross, day, earlier_progress, tick }
+import ./samples { answer, cross, day, earlier_progress, solved_save, tick }
 
-// The numbers of the day shift's notebooks that are solved, and nothing else.
 fn solved_by_day(numbers: [Int]) -> Progress {
-  records = numbers.map(number => `"day-` + "{number}" + `":{"hints":0,"solved":true}`)
-  json.try_decode<Progress>(`{"records":{` + records.join(",") + "}}") else panic("a bad sample")
+  json.try_decode<Progress>(solved_save(numbers)) else panic("a bad sample")
 }
 
 test "a shift lists its own begun and solved notebooks, each in number order" {
@@ -30,9 +28,9 @@ test "a full sheet from before the logbook is listed once it's been checked" {
     (day(3), Sheet.of([tick(:red, 1, 1)])),
     (day(4), Sheet.blank()),
   ])
-  expect progress.awaiting_check() == [day(1), day(2)] and listing(progress, :day).unchecked == 2
-  expect next_unsolved(progress, day(9999)) is none
-  for edition in progress.awaiting_check() { progress.check(edition) }
+  expect progress.awaiting_check(9) == [day(1), day(2)] and listing(progress, :day).unchecked == 2
+  expect progress.awaiting_check(1) == [day(1)] and next_unsolved(progress, day(9999)) is none
+  for edition in progress.awaiting_check(9) { progress.check(edition) }
   expect next_unsolved(progress, day(9999)) == day(2)
   expect listing(progress, :day) == Listing {
     begun: [

@@ -1,5 +1,6 @@
-import test_tabs { BrowserTab, css, open_tab }
-import ./playing { cell, chosen_call, click_cells, first_answer, message, ticks }
+import test_tabs { BrowserTab, becomes_true, css, open_tab }
+import ./playing { cell, chosen_call, click_cells, first_answer, message, open_with_save, ticks }
+import ./samples { answer, day, earlier_save, solved_save }
 
 with test_tabs
 
@@ -106,6 +107,22 @@ test "a solved notebook leads on to the next" {
   tab.click("Previous notebook")
   tab.click("Try the evening shift")
   expect open_notebook(tab) == "Evening No. 1"
+}
+
+test "the winning message offers the one unsolved notebook that's left, or else none" {
+  (unsolved, offered) = each<(Int?, List<Text>)>((77, ["Play No. 77"]), (none, []))
+  tab = open_with_save(solved_save(List.filled_by(9999, it => it + 1).filter(it => it != unsolved)))
+  click_cells(tab, first_answer)
+  expect tab.texts(css(".message button")) == ["Try the evening shift"] + offered
+}
+
+test "games that were solved before the logbook are skipped, however many there are" {
+  set_time_limit(2m)
+  saved = earlier_save(List.filled_by(120, it => (day(it + 1), answer(day(it + 1)))))
+  tab = open_tab("/")
+  tab.store(:local, "progress", saved)
+  if each(true, false) { tab.reload() }
+  expect becomes_true(5s, () => tab.is_visible("Play No. 121"))
 }
 
 test "the hints alone solve the night shift" {

@@ -92,16 +92,21 @@ pub fn Progress.count_hint(edit self, edition: Edition) {
 
 // The record of a full sheet from before the logbook is slow to work out, since that takes its
 // puzzle. So whatever goes through a whole shift waits for `check` to write it down.
-pub fn Progress.awaits_check(self, edition: Edition) -> Bool {
-  key = key_for(edition)
+pub fn Progress.awaits_check(self, edition: Edition) -> Bool { @awaits_check_at(key_for(edition)) }
+
+pub fn Progress.is_any_awaiting_check(self) -> Bool { @sheets.any((key, _) => @awaits_check_at(key)) }
+
+fn Progress.awaits_check_at(self, key: Str) -> Bool {
+  if @records.has(key) { return false }
   letters = @sheets.get(key) else return false
-  not @records.has(key) and letters.bytes.count(it => it == letter_for(:tick)) >= cord_total
+  letters.bytes.count(it => it == letter_for(:tick)) >= cord_total
 }
 
-pub fn Progress.awaiting_check(self) -> List<Edition> {
+pub fn Progress.awaiting_check(self, at_most: Size) -> List<Edition> {
   var found = List<Edition>()
-  for shift in Shift.all {
-    for number in 1..=last_number {
+  for number in 1..=last_number {
+    for shift in Shift.all {
+      if found.size == at_most { return found }
       edition = Edition { shift, number }
       if @awaits_check(edition) { found.push(edition) }
     }

@@ -49,3 +49,9 @@ pub fn earlier_save(games: [(Edition, Sheet)]) -> Text {
 pub fn earlier_progress(games: [(Edition, Sheet)]) -> Progress {
   json.try_decode<Progress>(earlier_save(games)) else panic("a bad sample")
 }
+
+// A save in which these notebooks of the day shift have been solved unaided, and then cleared.
+pub fn solved_save(numbers: [Int]) -> Text {
+  records = numbers.map(number => `"day-` + "{number}" + `":{"hints":0,"solved":true}`)
+  `{"records":{` + records.join(",") + "}}"
+}

@@ -4,6 +4,7 @@ import ./advice { Advice }
 import ./contradiction { Contradiction }
 import ./game
 import ./hints
+import ./listing { next_unsolved }
 import ./setter { Shift }
 import ./sheet { Mark }
 import ./wording
@@ -71,7 +72,7 @@ view Solved() {
     if Shift.all.get(Int(game.edition.shift) + 1) is some(harder) {
       <button on.click={game.open_shift(harder)}>"Try the {harder.name} shift"</button>
     }
-    if game.edition.plus(1) is some(next) {
+    if next_unsolved(game.logged, game.edition) is some(next) {
       <button class="primary" on.click={game.open(next)}>"Play No. {next.number}"</button>
     }
   </Message>
