@@ -33,7 +33,7 @@ main {
 .desk { display: grid; gap: 0.65rem; grid-template-columns: minmax(0, 1fr) }
 .grids { display: grid; grid-template-columns: repeat(3, minmax(0, 1fr)); gap: 0.75rem }
 
-@media (max-height: 46rem) and (min-width: 40rem) {
+@media (max-height: 46rem) and (min-width: 40rem), (min-width: 70.01rem) and (max-width: 78rem) {
   hgroup p { display: none }
 }
 
@@ -57,8 +57,9 @@ main {
 }
 
 @media (max-width: 40rem) {
-  h1 { font-size: 1.3rem }
+  h1 { font-size: min(1.3rem, 5.6vw) }
   hgroup p { display: none }
   .controls { gap: 0 }
+  .controls :global(button) { width: 2.1rem; min-width: 0; padding: 0 }
   .picker { gap: 0; justify-content: space-between }
 }

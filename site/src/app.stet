@@ -9,6 +9,7 @@ import ./board { Board }
 import ./game
 import ./grid { Grid }
 import ./help { Help }
+import ./logbook { Logbook }
 import ./notebook { Notebook }
 import ./picker { Picker }
 import ./play { Play }
@@ -19,7 +20,7 @@ import ./wiring { Panel }
 import ./hints
 
 // The puzzle changes only when the player asks for another, and never by a move, an undo or a hint.
-claim never uses Play.resume except [game.playing, Picker, status.Solved]
+claim never uses Play.resume except [game.playing, Picker, status.Solved, logbook.choose]
 
 // Marks are only ever saved under the notebook that they were made in.
 claim never uses Progress.keep except [Play.keep_in]
@@ -34,7 +35,11 @@ view Page() {
 
   <div
     class="exchange dark"
-    on.keydown={if @listener.press(event, help.commands) is some(command) { help.run(command) }}
+    on.keydown={
+      // Keys don't leave a dialog, but the focus may be on a notice outside it.
+      if logbook.is_open { return }
+      if @listener.press(event, help.commands) is some(command) { help.run(command) }
+    }
   >
     <header>
       <hgroup>
@@ -43,6 +48,9 @@ view Page() {
       </hgroup>
       <div class="picker"><Picker/></div>
       <div class="controls">
+        <button class="ghost" aria-label="Logbook" on.click={logbook.open()}>
+          <Icon name={icons.book_open_text}/><span class="wide-only">"Logbook"</span>
+        </button>
         <BellSwitch/>
         <button class="ghost" aria-label="How to play" on.click={help.open()}>
           <Icon name={icons.circle_question_mark}/><span class="wide-only">"How to play"</span>
@@ -62,6 +70,7 @@ view Page() {
       </div>
     </main>
     <Help/>
+    if logbook.is_open { <Logbook/> }
     <toasts.ToastList/>
     <tooltips.Tooltips/>
   </div>

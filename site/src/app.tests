@@ -1,5 +1,6 @@
 import test_tabs { BrowserTab, css, open_blank_tab, open_tab }
-import ./playing { cell, click_cells, first_answer, message }
+import ./playing { cell, click_cells, first_answer, message, open_with_save }
+import ./samples { answer, day, earlier_save }
 
 with test_tabs
 
@@ -113,6 +114,13 @@ test "on a laptop it still fits with a long hint, or once it's solved" {
   tab.click("Day")
   click_cells(tab, first_answer)
   expect tab.is_visible("All in order") and sizes_that_scroll(tab) == []
+}
+
+test "on a laptop it still fits with the longest number, its sign and the longest record" {
+  set_time_limit(3m)
+  saved = earlier_save([(day(9998), answer(day(9998)))])
+  tab = open_with_save(saved, "/?shift=day&notebook=9998")
+  expect message(tab).ends_with("hints not recorded.") and sizes_that_scroll(tab) == []
 }
 
 test "on a laptop it still fits with a long contradiction" {

@@ -142,8 +142,14 @@ pub fn count_hint() {
 // A few at a time, so that the game can be played meanwhile.
 const checks_at_once = 50
 
-task check_earlier_games {
+task watch_for_earlier_games {
   run while @logged.is_any_awaiting_check()
+
+  check_earlier_games()
+}
+
+action check_earlier_games() {
+  skip if running
 
   loop {
     batch = @logged.awaiting_check(checks_at_once)

@@ -20,7 +20,7 @@ test "a hint counts when it appears, and not when it's explained, followed or un
   click_cells(tab, first_answer[..17])
   expect seal(tab) is none
   tab.click(cell(first_answer[17]))
-  expect message(tab).ends_with("The logbook has it as solved {record}.")
+  expect message(tab).ends_with("Logged as solved {record}.")
   expect seal(tab) == "Solved {record}"
 }
 

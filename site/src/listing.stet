@@ -10,6 +10,8 @@ pub data Entry { number: Number, record: Record, cords: Int }
 // A notebook that awaits its check is left out of both lists until it's had it.
 pub data Listing { begun: List<Entry> = [], solved: List<Entry> = [], unchecked: Int = 0 }
 
+pub fn Listing.unaided_count(self) -> Int { @solved.count(it => it.record.is_unaided()) }
+
 // Hints that weren't recorded mean that it once had marks, which lists it for good.
 spec fn is_begun(progress: Progress, edition: Edition) -> Bool {
   record = progress.record(edition)

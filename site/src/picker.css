@@ -5,6 +5,6 @@
 @media (max-width: 40rem) {
   .segmented :global(svg) { display: none }
   .segmented button { padding-inline: 0.5rem }
-  .edition { min-width: 2.6rem; font-size: 1rem }
-  button.icon { width: 1.9rem; min-width: 0 }
+  .edition { min-width: 2.6rem; font-size: min(1rem, 4.2vw); white-space: nowrap }
+  button.icon { width: min(1.9rem, 7.5vw); min-width: 0; padding: 0 }
 }

@@ -1,12 +1,8 @@
-import test_tabs { BrowserTab, becomes_true, css, open_tab }
-import ./playing { cell, chosen_call, click_cells, first_answer, message, open_with_save, ticks }
+import test_tabs { becomes_true, css, open_tab }
+import ./playing { cell, chosen_call, click_cells, first_answer, message, open_notebook, open_with_save, ticks }
 import ./samples { answer, day, earlier_save, solved_save }
 
 with test_tabs
-
-fn open_notebook(tab: BrowserTab) -> Text {
-  tab.texts(css("[aria-label=Shift] [aria-pressed=true], .edition")).join(" ")
-}
 
 test "each notebook has its own calls, marks and history" {
   tab = open_tab("/")

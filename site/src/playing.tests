@@ -87,3 +87,25 @@ pub fn open_with_save(saved: Str, address: Str = "/") -> BrowserTab {
   tab.visit(address)
   tab
 }
+
+// The open logbook's totals, and then each of its rows.
+pub fn open_leaf(tab: BrowserTab) -> List<Text> {
+  (counts, words) = (tab.texts(css(".totals dd")), tab.texts(css(".totals dt")))
+  totals = List.filled_by(counts.size, at => "{counts[at]} {words[at]}").join(", ")
+  rows = tab.texts(css(".entries tr:has(.row-link) td")).chunks(3).map(row => row.join(", "))
+  [totals] + rows
+}
+
+// Opens the logbook, reads the current shift, and closes it again.
+pub fn read_logbook(tab: BrowserTab) -> List<Text> {
+  tab.click("Logbook")
+  leaf = open_leaf(tab)
+  tab.click("Close the logbook")
+  leaf
+}
+
+pub const empty_leaf: List<Text> = ["0 solved, 0 unaided, 0 begun"]
+
+pub fn open_notebook(tab: BrowserTab) -> Text {
+  tab.texts(css("[aria-label=Shift] [aria-pressed=true], .edition")).join(" ")
+}

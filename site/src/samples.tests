@@ -55,3 +55,8 @@ pub fn solved_save(numbers: [Int]) -> Text {
   records = numbers.map(number => `"day-` + "{number}" + `":{"hints":0,"solved":true}`)
   `{"records":{` + records.join(",") + "}}"
 }
+
+// The cells of a notebook's answer, as `playing.cell` takes them.
+pub fn answer_cells(edition: Edition) -> List<Text> {
+  answer(edition).marks().map(it => "{it.cord.panel.name}-{it.cord.input}-{it.cord.output}")
+}

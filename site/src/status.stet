@@ -67,7 +67,7 @@ view Solved() {
     tone={:good}
     icon={icons.party_popper}
     title="The switchboard is mapped!"
-    text="{found} The logbook has it as solved {wording.solved_phrase(game.record)}."
+    text="{found} Logged as solved {wording.solved_phrase(game.record)}."
   >
     if Shift.all.get(Int(game.edition.shift) + 1) is some(harder) {
       <button on.click={game.open_shift(harder)}>"Try the {harder.name} shift"</button>

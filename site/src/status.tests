@@ -89,7 +89,7 @@ test "the puzzle is solved by its eighteenth cord, and no sooner" {
   expect tab.texts(css(".tally")) == ["15 of 15 get through"]
   tab.click(cell("green-6-3"))
   expect message(tab)
-    == "The switchboard is mapped! You’ve found all eighteen cords, and no other wiring fits these 15 calls. The logbook has it as solved unaided."
+    == "The switchboard is mapped! You’ve found all eighteen cords, and no other wiring fits these 15 calls. Logged as solved unaided."
   expect tab.is_visible("All in order") and tab.is_disabled("Hint")
   tab.click("Undo")
   expect not tab.is_visible("All in order")

@@ -1,0 +1,106 @@
+// The operator's logbook, which lists the notebooks that the player has begun and solved.
+import fields
+import icons { Icon }
+import extra/data_table
+import widgets/dialog
+import widgets/tabs
+import ./game
+import ./listing { Entry, Listing, listing }
+import ./setter { Edition, Number, Shift }
+import ./wiring { cord_total }
+import ./wording { hints_phrase }
+
+pub var is_open = false
+
+pub fn open() { @is_open = true }
+
+fn choose(edition: Edition) {
+  game.open(edition)
+  @is_open = false
+}
+
+pub view Logbook() {
+  var shift = game.edition.shift
+
+  <dialog.Dialog class="logbook light" aria-labelledby="logbook-title" on.close={@is_open = false}>
+    <header>
+      <h2 id="logbook-title" tabindex="-1" autofocus>"Logbook"</h2>
+      <button class="ghost icon" aria-label="Close the logbook" on.click={@is_open = false}>
+        <Icon name={icons.x}/>
+      </button>
+    </header>
+    <tabs.Tabs
+      id="logbook-shifts"
+      aria-label="Logbook’s shift"
+      items={Shift.all}
+      selected={@shift}
+      on.select={@shift = value}
+    >
+      view label(each) { {each.title} }
+    </tabs.Tabs>
+    <tabs.Panel id="logbook-shifts" class="leaf"><Leaf key={@shift} shift={@shift}/></tabs.Panel>
+  </dialog.Dialog>
+}
+
+view Leaf(shift: Shift) {
+  live listed = listing(game.logged, shift)
+
+  <dl class="totals">
+    <div><dt>"solved"</dt><dd>{@listed.solved.size.with_commas()}</dd></div>
+    <div><dt>"unaided"</dt><dd>{@listed.unaided_count().with_commas()}</dd></div>
+    <div><dt>"begun"</dt><dd>{@listed.begun.size.with_commas()}</dd></div>
+  </dl>
+  if @listed.unchecked > 0 {
+    <p class="note">
+      "Checking {@listed.unchecked.with_noun("earlier game", "earlier games")}, "
+      "which will be listed in a moment."
+    </p>
+  }
+  if not @listed.begun.is_empty() or not @listed.solved.is_empty() {
+    <Entries shift={shift} lines={(@listed.begun + @listed.solved).map(line_for)}/>
+  } else if @listed.unchecked == 0 {
+    <p class="note blank">
+      "Nothing is logged for the {shift.name} shift yet. "
+      "Make a mark or ask for a hint in one of its notebooks, and it will be listed here."
+    </p>
+  }
+}
+
+data Line { number: Number, is_solved: Bool, progress: Text, hints: Text }
+Line is fields.Fields
+
+fn line_for(entry: Entry) -> Line {
+  is_solved = entry.record.is_solved
+  Line {
+    number: entry.number,
+    is_solved,
+    progress: if is_solved { "Solved" } else { "{entry.cords} of {cord_total} cords" },
+    hints: hints_phrase(entry.record),
+  }
+}
+
+view Entries(shift: Shift, lines: List<Line>) {
+  live columns = [
+    data_table.column("number", "Notebook", sortable: false),
+    data_table.column("progress", "Progress", sortable: false),
+    data_table.column("hints", "Hints", sortable: false),
+  ]
+  live table = data_table.table(lines, line => "{line.number}", @columns, is_paged: false)
+
+  <data_table.Table table={@table} label="{shift.title} notebooks" cards={false} class="entries">
+    view cell(line, field) {
+      match field {
+        "number" => <button
+          class="plain row-link"
+          aria-label="Open {shift.title} {line.number}"
+          aria-current={if game.edition == Edition { shift, number: line.number } { "true" }}
+          on.click={choose(Edition { shift, number: line.number })}
+        >
+          "No. {line.number}"
+        </button>
+        "progress" => <span class.stamped={line.is_solved}>{line.progress}</span>
+        else => "{line.hints}"
+      }
+    }
+  </data_table.Table>
+}
