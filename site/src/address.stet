@@ -9,6 +9,7 @@ pub fn address_of(edition: Edition) -> Href {
 // The notebook that the page's address names, if it names one.
 pub fn linked_edition() -> Edition? {
   shift = try Shift.from_name(try router.query("shift"))
-  number = try (try router.query("notebook")).to_int()
-  Edition { shift, number: try Number.of(number) }
+  Edition { shift, number: try parse_number(try router.query("notebook")) }
 }
+
+pub fn parse_number(text: Str) -> Number? { Number.of(try text.to_int()) }

@@ -37,6 +37,12 @@ dt, .note { margin: 0; font: italic 1rem var(--font-heading); color: var(--penci
 .note { text-align: center }
 .blank { padding: 2rem 1rem; border-top: 3px double var(--rule) }
 
+form { display: flex; flex-wrap: wrap; gap: 0.25rem 0.5rem; align-items: center; justify-content: center; max-width: none }
+label { margin: 0; font: 1rem var(--font-heading); color: inherit }
+input { width: 4.75rem; font: 600 1.05rem var(--font-heading); color: inherit; background: #fffaf0; border-color: var(--pencil) }
+form button { color: var(--ivory); background: #1f3d2e }
+form p { width: 100%; margin: 0; font: italic 1rem var(--font-heading); color: #a92c22; text-align: center }
+
 .entries { min-height: 8rem; margin: 0; padding: 0; background: none; border: 0; border-radius: 0 }
 .entries :global(table) { width: 100%; min-width: 0 }
 .entries :global(th:first-child) { width: 26% }

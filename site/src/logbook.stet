@@ -4,9 +4,10 @@ import icons { Icon }
 import extra/data_table
 import widgets/dialog
 import widgets/tabs
+import ./address { parse_number }
 import ./game
 import ./listing { Entry, Listing, listing }
-import ./setter { Edition, Number, Shift }
+import ./setter { Edition, Number, Shift, last_number }
 import ./wiring { cord_total }
 import ./wording { hints_phrase }
 
@@ -50,6 +51,7 @@ view Leaf(shift: Shift) {
     <div><dt>"unaided"</dt><dd>{@listed.unaided_count().with_commas()}</dd></div>
     <div><dt>"begun"</dt><dd>{@listed.begun.size.with_commas()}</dd></div>
   </dl>
+  <NumberBox shift={shift}/>
   if @listed.unchecked > 0 {
     <p class="note">
       "Checking {@listed.unchecked.with_noun("earlier game", "earlier games")}, "
@@ -64,6 +66,36 @@ view Leaf(shift: Shift) {
       "Make a mark or ask for a hint in one of its notebooks, and it will be listed here."
     </p>
   }
+}
+
+view NumberBox(shift: Shift) {
+  var typed = ""
+  var is_refused = false
+
+  fn submit() {
+    if parse_number(@typed.trim()) is some(number) {
+      choose(Edition { shift, number })
+    } else {
+      @is_refused = true
+    }
+  }
+
+  <form on.submit={submit()}>
+    <label for="logbook-number">"Open {shift.title} No."</label>
+    <input
+      id="logbook-number"
+      inputmode="numeric"
+      autocomplete="off"
+      aria-invalid={@is_refused}
+      aria-describedby={if @is_refused { "logbook-refusal" }}
+      value={edit @typed}
+      on.input={@is_refused = false}
+    />
+    <button>"Open"</button>
+    if @is_refused {
+      <p id="logbook-refusal" role="alert">"Enter a whole number from 1 to {last_number}."</p>
+    }
+  </form>
 }
 
 data Line { number: Number, is_solved: Bool, progress: Text, hints: Text }

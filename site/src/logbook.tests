@@ -136,6 +136,32 @@ test "the logbook opens at the current shift, and neither it nor the game's keys
   expect tab.stored(:local, "progress") == saved and not message(tab).starts_with("Hint.")
 }
 
+test "the box opens the viewed shift's notebook, and refuses all but a whole number from 1 to 9999" {
+  refusal = "Enter a whole number from 1 to 9999."
+  tab = open_tab("/")
+  tab.click("Logbook")
+  tab.press("h")
+  tab.click(role(:tab, "Night"))
+  expect not tab.is_visible(refusal)
+  for typed in ["0", "10000", "2.5", "abc", "", "-3", "1e3", "5 6", "99999999999999999999"] {
+    tab.type("Open Night No.", typed)
+    tab.click("Open")
+    expect tab.is_visible(refusal)
+      and tab.address() == "/"
+      and tab.stored(:local, "progress") is none
+  }
+
+  expect open_notebook(tab) == "Day No. 1" and message(tab).starts_with("Call 1.")
+  (typed, number) = each(("500", 500), ("1", 1), (" 9999 ", 9999))
+  tab.type("Open Night No.", typed)
+  expect not tab.is_visible(refusal)
+  tab.press("enter")
+  expect open_notebook(tab) == "Night No. {number}" and tab.count(role(:dialog)) == 0
+  expect tab.address() == "/?shift=night&notebook={number}" and read_logbook(tab) == empty_leaf
+  tab.click("Day")
+  expect read_logbook(tab) == empty_leaf
+}
+
 test "the game's keys do nothing from a notice that's above the logbook" {
   tab = open_tab("/")
   click_cells(tab, ["red-1-1", "red-1-2"])
