@@ -1,6 +1,5 @@
 .notebook {
   --rule: #c9b78f;
-  position: relative;
   padding-block: 0.9rem 1rem;
   color: #33281c;
   background: linear-gradient(90deg, #0000 2.1rem, #c4564566 2.1rem calc(2.1rem + 1px), #0000 0), #f4ead0;
@@ -93,27 +92,23 @@ li { margin: 0; border-bottom: 1px solid var(--rule) }
 
 .leg :global(svg) { width: 0.75rem; height: 0.75rem; stroke-width: 3 }
 
+/* The stamp lands in the heading, clear of the calls, and its margins keep it from moving them. */
 .stamp {
-  position: absolute;
-  top: 42%;
-  left: 50%;
-  margin: 0;
-  padding: 0.3rem 1.1rem;
-  font: 700 2.1rem var(--font-heading);
+  align-self: center;
+  margin: -1rem -0.25rem -0.75rem;
+  padding: 0.1rem 0.4rem;
+  font: 700 0.95rem var(--font-heading);
   color: #a92c22;
   text-transform: uppercase;
-  letter-spacing: 0.06em;
+  letter-spacing: 0.04em;
   white-space: nowrap;
-  background: #f4ead0e6;
-  border: 6px double;
-  border-radius: 8px;
-  translate: -50% -50%;
-  rotate: -11deg;
+  border: 4px double;
+  border-radius: 6px;
+  rotate: -6deg;
   animation: stamp 0.3s 0.7s ease-in backwards;
-  pointer-events: none;
 }
 
-@keyframes stamp { from { scale: 2.4; opacity: 0 } }
+@keyframes stamp { from { scale: 1.25; opacity: 0 } }
 
 /* A high-contrast theme leaves the chosen call its ink, but takes away the paper behind it. */
 @media (forced-colors: active) {
@@ -122,6 +117,7 @@ li { margin: 0; border-bottom: 1px solid var(--rule) }
 
 @media (max-width: 30rem) {
   .headings, .entry { grid-template-columns: 1.9rem 1.7rem 1fr 4.4rem 1rem; gap: 0.1rem; padding-right: 0.25rem }
+  .stamp + .tally { display: none }
   .rings { gap: 0.2rem; font-size: 0.92rem }
   .legs { flex-wrap: wrap; gap: 1px }
   .leg { height: 1.1rem; padding-inline: 0.25rem 0.45rem; font-size: 0.7rem }

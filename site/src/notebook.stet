@@ -10,6 +10,7 @@ pub view Notebook() {
   <section class="notebook" aria-labelledby="notebook-title">
     <header>
       <h2 id="notebook-title">"Test calls"</h2>
+      if game.is_solved { <p class="stamp">"All in order"</p> }
       <span class="tally">"{game.connected_count} of {game.traces.size} get through"</span>
     </header>
     <div class="headings" aria-hidden="true">
@@ -20,7 +21,6 @@ pub view Notebook() {
         <Entry index={index} call={call} traced={game.traces[index]}/>
       }
     </ol>
-    if game.is_solved { <p class="stamp">"All in order"</p> }
   </section>
 }
 

@@ -1,4 +1,6 @@
-import test_tabs { css, open_tab }
+import test_tabs { css, wait, open_tab }
+import ./playing { open_with_save }
+import ./samples { answer, day, earlier_save }
 
 with test_tabs
 
@@ -18,4 +20,16 @@ test "one call is chosen at a time" {
   expect tab.texts(css("[aria-current] .ordinal")) == ["1."]
   tab.click(css("#call-12"))
   expect tab.texts(css("[aria-current] .ordinal")) == ["12."]
+}
+
+test "the stamp covers no call, as it lands or afterward" {
+  (width, height) = each((320, 600), (481, 700), (900, 1100), (1121, 660), (1920, 1000))
+  tab = open_with_save(earlier_save([(day(1), answer(day(1)))]))
+  tab.resize(width, height)
+  for _ in 0..2 {
+    stamp = tab.bounding_box(css(".stamp"))
+    expect not tab.bounding_boxes(css(".entry")).any(call => call.overlaps(stamp))
+    expect not tab.overflows_horizontally(css("html"))
+    wait(2s)
+  }
 }
