@@ -4,7 +4,7 @@
 
 @media (max-width: 40rem) {
   .segmented :global(svg) { display: none }
-  .segmented button { padding-inline: 0.5rem }
+  .segmented button { padding-inline: clamp(0.25rem, 6vw - 1rem, 0.5rem) }
   .edition { min-width: 2.6rem; font-size: min(1rem, 4.2vw); white-space: nowrap }
   button.icon { width: min(1.9rem, 7.5vw); min-width: 0; padding: 0 }
 }
