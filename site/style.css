@@ -19,7 +19,7 @@
 
 /* Whatever gets the focus is scrolled clear of the drawing, the tools and the longest message. */
 @media (max-width: 70rem) and (min-height: 36rem) {
-  html { scroll-padding-block: calc(38vh + 0.75rem) 11rem }
+  html { scroll-padding-block: calc(min(38vh, 54vw) + 3rem) 11rem }
 }
 
 @media (max-width: 40rem) and (min-height: 36rem) {

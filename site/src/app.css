@@ -32,6 +32,8 @@ main {
 
 .desk { display: grid; gap: 0.65rem; grid-template-columns: minmax(0, 1fr) }
 .grids { display: grid; grid-template-columns: repeat(3, minmax(0, 1fr)); gap: 0.75rem }
+nav { display: none }
+:global(:is(#grids, #calls)) { outline: 0 }
 
 @media (max-height: 46rem) and (min-width: 40rem), (min-width: 70.01rem) and (max-width: 78rem) {
   hgroup p { display: none }
@@ -46,6 +48,8 @@ main {
   .grids { grid-template-columns: repeat(auto-fit, minmax(13rem, 1fr)) }
   .picker { order: 1; width: 100% }
   .drawing, .grids { order: -1 }
+  nav { display: grid; grid-template-columns: 1fr 1fr; gap: 0.4rem; margin-top: 0.35rem }
+  nav button { height: 1.9rem; min-height: 0; padding-block: 0; background: var(--bakelite); border: 1px solid #8d6f3a88 }
 }
 
 /* If there's room, the drawing and the tools stay in view while the grids and the calls scroll. */

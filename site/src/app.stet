@@ -30,6 +30,12 @@ claim never uses Storage.set except [game.save, game.open, game.count_hint, game
 claim before advice_for(_, _, _) { game.count_hint called }
 claim never uses Progress.count_hint except [hints.ask]
 
+// In one column the calls are far below the grids, so there's a button that goes to each.
+fn go_to(id: Str) {
+  Window.focus(id)
+  Window.scroll_to(id)
+}
+
 view Page() {
   var listener = shortcuts.Listener()
 
@@ -61,9 +67,19 @@ view Page() {
       <Notebook/>
       <div class="desk">
         // A cord that's in hand belongs to one call, so the drawing starts afresh for each.
-        <div class="drawing"><Board key={(game.edition, game.selected)}/></div>
+        <div class="drawing">
+          <Board key={(game.edition, game.selected)}/>
+          <nav aria-label="On this page">
+            <button class="ghost" on.click={go_to("grids")}>
+              <Icon name={icons.grid_3x3}/>"Grids"
+            </button>
+            <button class="ghost" on.click={go_to("calls")}>
+              <Icon name={icons.notebook_text}/>"Calls"
+            </button>
+          </nav>
+        </div>
         <div class="says"><Status/></div>
-        <div class="grids">
+        <div id="grids" class="grids" tabindex="-1">
           for panel in Panel.all { <Grid panel={panel}/> }
         </div>
         <div class="does"><Tools/></div>

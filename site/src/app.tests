@@ -19,6 +19,29 @@ test "on a phone nothing is cut off, and the drawing and the tools stay in view"
   }
 }
 
+fn is_in_clear_view(tab: BrowserTab, target: Str, height: Int) -> Bool {
+  box = tab.bounding_box(target)
+  is_covered = tab.bounding_boxes(css(".drawing, .says, .does")).any(it => it.overlaps(box))
+  box.y >= 0.0 and box.y + box.height <= F64(height) and not is_covered
+}
+
+test "on a phone one tap goes to the calls, and one goes back to the grids" {
+  (width, height) = each((340, 580), (390, 760), (375, 550), (740, 340))
+  tab = open_blank_tab()
+  tab.add_touch_screen()
+  tab.resize(width, height)
+  tab.visit("/")
+  expect tab.bounding_box("Calls").y < tab.bounding_box(css(".grids")).y
+  expect not is_in_clear_view(tab, css("#call-1"), height)
+  tab.tap("Calls")
+  expect is_in_clear_view(tab, css("#call-1"), height)
+  tab.tap(css("#call-15"))
+  tab.tap("Grids")
+  expect is_in_clear_view(tab, cell("red-1-1"), height) and tab.address() == "/"
+  tab.resize(1280, 800)
+  expect not tab.is_visible("Calls")
+}
+
 // The message in this hint is as long as any that following the hints leads to.
 fn open_long_hint() -> BrowserTab {
   tab = open_tab("/?shift=night&notebook=2")
@@ -43,7 +66,7 @@ fn open_long_contradiction() -> BrowserTab {
 
 // The drawing, the message and the tools stay in view, over whatever scrolls past.
 fn is_focus_covered(tab: BrowserTab) -> Bool {
-  if tab.count(css(".says :focus, .does :focus")) == 1 { return false }
+  if tab.count(css(".drawing :focus, .says :focus, .does :focus")) == 1 { return false }
   focus = tab.bounding_box(css(":focus"))
   tab.bounding_boxes(css(".drawing, .says, .does")).any(box => box.overlaps(focus))
 }

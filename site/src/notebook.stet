@@ -7,7 +7,7 @@ import ./wiring { Call, Leg }
 import ./wording { call_sentence }
 
 pub view Notebook() {
-  <section class="notebook" aria-labelledby="notebook-title">
+  <section id="calls" class="notebook" tabindex="-1" aria-labelledby="notebook-title">
     <header>
       <h2 id="notebook-title">"Test calls"</h2>
       if game.is_solved { <p class="stamp">"All in order"</p> }
