@@ -12,4 +12,10 @@ pub fn linked_edition() -> Edition? {
   Edition { shift, number: try parse_number(try router.query("notebook")) }
 }
 
+// The address has a shift or a number, but they name no notebook.
+pub fn is_link_broken() -> Bool {
+  is_link = router.query("shift") is not none or router.query("notebook") is not none
+  is_link and linked_edition() is none
+}
+
 pub fn parse_number(text: Str) -> Number? { Number.of(try text.to_int()) }

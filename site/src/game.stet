@@ -2,7 +2,7 @@
 import router
 import storage
 import widgets/toasts
-import ./address { address_of, linked_edition }
+import ./address { address_of, is_link_broken, linked_edition }
 import ./bell
 import ./contradiction { contradictions }
 import ./hints
@@ -73,6 +73,14 @@ pub fn select_next_open() { select(next_open_call() else return) }
 
 fn first_notebook() -> Play {
   Play.resume(linked_edition() else @saved.value.last_open(), @saved.value)
+}
+
+// Opening another notebook mends the address, which takes this notice away.
+task report_broken_link {
+  run while is_link_broken()
+
+  notice = "That link named no notebook. This is {@edition.shift.title} {@edition.number}."
+  _ = await toasts.show_with_button(notice, "Play it", kind: :warning, duration: 0s)
 }
 
 pub fn open(next: Edition) {

@@ -1,5 +1,7 @@
-import test_tabs { becomes_true, css, open_tab }
-import ./playing { cell, chosen_call, click_cells, first_answer, message, open_notebook, open_with_save, ticks }
+import test_tabs { becomes_true, css, open_tab, wait }
+import ./playing {
+  cell, chosen_call, click_cells, first_answer, message, open_notebook, open_with_save, ticks,
+}
 import ./samples { answer, day, earlier_save, solved_save }
 
 with test_tabs
@@ -82,10 +84,35 @@ test "a copied link opens the same puzzle for a friend, without the marks" {
   expect friend.texts(css(".entry")) == tab.texts(css(".entry")) and ticks(friend).is_empty()
 }
 
-test "a link that names no notebook opens the first" {
-  query =
-    each("shift=dawn&notebook=2", "shift=night&notebook=0", "shift=night&notebook=x", "notebook=2")
-  expect open_notebook(open_tab("/?{query}")) == "Day No. 1"
+test "a link that names no notebook opens the first, and says so" {
+  query = each(
+    "shift=dawn&notebook=2",
+    "shift=night&notebook=0",
+    "shift=night&notebook=x",
+    "notebook=2",
+    "shift=night&notebook=10000",
+    "shift=night",
+    "shift=&notebook=",
+  )
+  tab = open_tab("/?{query}")
+  expect open_notebook(tab) == "Day No. 1"
+  expect tab.is_visible("That link named no notebook. This is Day 1.")
+}
+
+test "the notice of a broken link names the notebook that opened, until another is opened" {
+  tab = open_tab("/")
+  for label in ["Evening", "Next notebook"] { tab.click(label) }
+  tab.visit("/?shift=night&notebook=10000")
+  wait(1m)
+  expect tab.is_visible("That link named no notebook. This is Evening 2.")
+  tab.click(each("Next notebook", "Play it"))
+  wait(1s)
+  expect tab.count(css(".toast")) == 0
+}
+
+test "the bare address and a good link get no notice" {
+  tab = open_tab(each("/", "/?from=a-friend", "/?shift=day&notebook=1"))
+  expect open_notebook(tab) == "Day No. 1" and tab.count(css(".toast")) == 0
 }
 
 test "a tab's history survives moves in another notebook" {
