@@ -126,9 +126,10 @@ test "on a laptop the whole game fits without scrolling" {
   expect sizes_that_scroll(tab) == []
 }
 
-test "on a laptop it still fits with a long hint, or once it's solved" {
+test "on a laptop it still fits with two cords missing, with a long hint, or once it's solved" {
   set_time_limit(3m)
   tab = open_tab("/?shift=night&notebook=1")
+  expect message(tab).contains("two cords are missing") and sizes_that_scroll(tab) == []
   while not message(tab).contains("would put two cords in one socket") {
     tab.click(if tab.is_visible("Write it in") { "Write it in" } else { "Hint" })
   }

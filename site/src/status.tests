@@ -10,6 +10,7 @@ test "the strip says how much of a call is missing" {
     .starts_with("Call 7. Line 2 rang the florist, but the trace goes dark for 3 panels.")
   tab.click(cell("red-2-1"))
   expect message(tab).contains("but two cords are missing.")
+  expect message(tab).ends_with("could go. A number at which they can’t meet can be crossed out.")
   tab.click(cell("blue-4-4"))
   expect message(tab)
     == "Call 7. Line 2 rang the florist, but one cord is missing. Drag it between the two glowing sockets, or tick its cell in the green grid."

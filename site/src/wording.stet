@@ -57,7 +57,7 @@ fn what_is_missing(call: Call, traced: Trace) -> Text {
       panel = call.legs[traced.start].panel.name
       "one cord is missing. Drag it between the two glowing sockets, or tick its cell in the {panel} grid."
     }
-    2 => "two cords are missing. They meet at the same number, and the dotted lines show where each could go."
+    2 => "two cords are missing. They meet at the same number, and the dotted lines show where each could go. A number at which they can’t meet can be crossed out."
     else =>
       "the trace goes dark for {traced.gap()} panels. Other calls must light some of them first."
   }
