@@ -62,6 +62,13 @@ pub view Help() {
       "You never need to guess. Each call tells you something once you’ve used those above it, "
       "and on the later shifts it pays to go back to the unfinished ones."
     </p>
+    <p>
+      <strong>"The logbook"</strong>
+      " lists the notebooks that you’ve begun or solved, and opens any by its number. "
+      "Each hint counts once when it appears, and a notebook keeps the count from when you first "
+      "solved it: none makes it “unaided”. A seal then shows beside its number, and “Play No.” "
+      "skips it. Games from before the logbook say “hints not recorded”."
+    </p>
     <details>
       <summary>"Keyboard"</summary>
       <p>"In a grid, the arrow keys move, T ticks and X crosses."</p>
