@@ -1,6 +1,6 @@
 // Plays in two tabs at once, and compares both with a plain model after every action.
 import test_tabs { BrowserTab, css, open_tab }
-import ./playing { cell, crosses, ticks }
+import ./playing { cell, crosses, read_logbook, ticks }
 
 // With only four cells, marks often land on each other or share a socket.
 type Corner = Int where 5 <= it <= 6
@@ -61,6 +61,7 @@ test "two tabs agree with a plain model, whatever is done in either" (turns: Tur
   tabs = [open_tab("/?shift=day&notebook=1"), open_tab("/?shift=day&notebook=1")]
   tabs[0].click("Turn the bell off")
   var kept = [Marks {}, Marks {}, Marks {}], models = [ModelTab {}, ModelTab {}]
+  var hints_shown = [0, 0, 0]
   for (side, action) in turns {
     (here, there) = (Int(side), 1 - Int(side))
     act(tabs[here], action)
@@ -74,6 +75,7 @@ test "two tabs agree with a plain model, whatever is done in either" (turns: Tur
       :hint => {
         after = shown_in(tabs[here])
         expect after != before
+        hints_shown[Int(shift)] += 1
       }
       :clear => after = Marks {}
       :undo => if models[here].past.pop() is some(earlier) {
@@ -102,6 +104,17 @@ test "two tabs agree with a plain model, whatever is done in either" (turns: Tur
       expect shown_in(tab) == kept[Int(model.shift)]
       expect tab.is_disabled("Undo") == model.past.is_empty()
       expect tab.is_disabled("Redo") == model.future.is_empty()
+    }
+  }
+
+  for index, model in models {
+    (marks, count) = (kept[Int(model.shift)], hints_shown[Int(model.shift)])
+    rows = read_logbook(tabs[index])[1..]
+    counted = if count == 0 { "no hints" } else { count.with_noun("hint", "hints") }
+    if count == 0 and marks == Marks {} {
+      expect rows.is_empty()
+    } else {
+      expect rows.join("|") == "No. 1, {marks.ticks.size} of 18 cords, {counted}"
     }
   }
 }

@@ -1,4 +1,5 @@
 import json
+import ./play { Play }
 import ./samples { answer, cross, day, earlier_progress, solved_save, tick }
 
 fn solved_by_day(numbers: [Int]) -> Progress {
@@ -53,4 +54,86 @@ test "the last unsolved notebook is found from the one after it, and then there'
   all = List.filled_by(9999, it => it + 1)
   expect next_unsolved(solved_by_day(all.filter(it => it != 499)), day(500)) == day(499)
   expect next_unsolved(solved_by_day(all), day(500)) is none
+}
+
+// The sheets that a move can lead to. `wrong` is full too.
+type Grids = blank | one_cross | all_but_one | wrong | right
+type Step = write(Grids) | undo | redo | hint | hear_other_tab | open(Bool) | check
+type Steps = List<(Bool, Step)> where it.size <= 24
+
+fn sheet_of(grids: Grids, number: Number) -> Sheet {
+  match grids {
+    :blank => Sheet.blank()
+    :one_cross => Sheet.of([cross(:red, 1, 1)])
+    :all_but_one => Sheet.of(answer(day(number)).marks()[1..])
+    :wrong => answer(day(number + 1))
+    :right => answer(day(number))
+  }
+}
+
+// All that has happened to a notebook, from which the ticket's words give its line in the logbook.
+data Story { is_earlier: Bool, hints: Int = 0, hints_when_solved: Int? = none }
+
+fn Story.line(self, number: Int, sheet: Sheet) -> Text? {
+  if @hints_when_solved is some(count) {
+    return "{number} solved, {if @is_earlier { "?" } else { "{count}" }}"
+  }
+
+  if not @is_earlier and @hints == 0 and sheet.marks().is_empty() { return none }
+  cords = sheet.marks().count(mark => mark.sign == :tick)
+  "{number} begun with {cords}, {if @is_earlier { "?" } else { "{@hints}" }}"
+}
+
+fn lines_of(found: Listing) -> List<Text> {
+  begun = found.begun.map(it => ("{it.number} begun with {it.cords}", it.record.hints))
+  solved = found.solved.map(it => ("{it.number} solved", it.record.hints))
+  (begun + solved).map(((start, hints)) => "{start}, {hints.map(it => "{it}") else "?"}")
+}
+
+test "two tabs that may miss each other's saves keep the logbook that a plain model does" (
+  earlier: Grids,
+  steps: Steps,
+) {
+  set_time_limit(2m)
+  answers = [answer(day(1)).marks(), answer(day(2)).marks()]
+  var progress = earlier_progress([(day(1), sheet_of(earlier, 1))])
+  var tabs = [Play.resume(day(1), progress), Play.resume(day(1), progress)]
+  var stories = [
+    Story {
+      is_earlier: earlier != :blank,
+      hints_when_solved: if earlier == :right { 0 } else { none },
+    },
+    Story { is_earlier: false },
+  ]
+
+  for (is_second, step) in steps {
+    edit tab = tabs[if is_second { 1 } else { 0 }]
+    (edition, at) = (copy tab.edition, tab.edition.number - 1)
+    match step {
+      :write(grids) => {
+        tab.make_move(sheet_of(grids, edition.number))
+        tab.keep_in(edit progress)
+      }
+      :undo => if tab.undo() { tab.keep_in(edit progress) }
+      :redo => if tab.redo() { tab.keep_in(edit progress) }
+      :hint => {
+        progress.count_hint(edition)
+        stories[at].hints += 1
+      }
+      :hear_other_tab => _ = tab.catch_up(progress)
+      :open(is_other) => tab = Play.resume(day(if is_other { 2 } else { 1 }), progress)
+      :check => progress.check(edition)
+    }
+
+    ticked = progress.sheet(edition).marks().filter(mark => mark.sign == :tick)
+    if ticked == answers[at] and stories[at].hints_when_solved is none {
+      stories[at].hints_when_solved = stories[at].hints
+    }
+  }
+
+  progress = json.decode<Progress>(json.encode(progress))
+  progress.check(day(1))
+  lines = [0, 1].filter_map(at => stories[at].line(at + 1, progress.sheet(day(at + 1))))
+  expect lines_of(listing(progress, :day)) == lines.sorted_by(line => line.contains("solved"))
+  expect listing(progress, :day).unaided_count() == lines.count(line => line.ends_with("solved, 0"))
 }
