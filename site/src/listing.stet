@@ -92,5 +92,14 @@ pub fn next_unsolved(progress: Progress, from: Edition) -> Edition? {
     if not progress.record(next).is_solved { return next }
   }
 
+  prove every number: Number {
+    number == from.number or progress.record(Edition { ..from, number }).is_solved
+  } by {
+    distance = (number - from.number + last_number) % last_number
+    if distance > 0 {
+      prove further_on(from, distance) == Edition { ..from, number }
+    }
+  }
+
   none
 }

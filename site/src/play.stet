@@ -1,7 +1,7 @@
 // The notebook that's open, with its marks and their history. They're one value so that no handler
 // can carry one notebook's marks, or its Undo, over to another.
 import extra/undo { History }
-import ./progress { Progress }
+import ./progress { Progress, has_same_record }
 import ./setter { Edition }
 import ./sheet { Sheet }
 import ./wiring { Cord }
@@ -99,7 +99,7 @@ pub fn Play.keep_in(self, edit progress: Progress) {
   }
 
   claim every other: Edition {
-    other == @edition or progress.record(other) == old progress.record(other)
+    other == @edition or has_same_record(old progress, progress, other)
   }
 
   var merged = progress.sheet(@edition)

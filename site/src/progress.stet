@@ -17,20 +17,31 @@ pub type Progress {
   claim every pub method except [keep] { identical(@sheets, old @sheets) }
   // Only a move or a hint can change a record.
   claim every pub method except [keep, count_hint] {
-    every edition: Edition { @record(edition) == old @record(edition) }
+    every edition: Edition { has_same_record(old self, self, edition) }
   }
   // Once a notebook is solved, its record never changes.
   claim every pub method {
     every edition: Edition {
-      if (old @record(edition)).is_solved { @record(edition) == old @record(edition) }
+      if (old self).record(edition) returns before {
+        not before.is_solved or has_same_record(old self, self, edition)
+      }
     }
   }
   // A notebook that has had a hint, or may have, never comes to be unaided.
   claim every pub method {
     every edition: Edition {
-      if @record(edition).hints == 0 { (old @record(edition)).hints == 0 }
+      if (old self).record(edition) returns before {
+        if @record(edition) returns after { before.hints == 0 or after.hints != 0 }
+      }
     }
   }
+
+// A record may take the setter to work out, and that it always finishes is only tested.
+pub spec fn has_same_record(one: Progress, other: Progress, edition: Edition) -> Bool {
+  if one.record(edition) returns first {
+    if other.record(edition) returns second { first == second }
+  }
+}
 
 pub Progress is Json
 
@@ -54,6 +65,13 @@ pub fn Progress.sheet(self, edition: Edition) -> Sheet {
 }
 
 pub fn Progress.record(self, edition: Edition) -> Record {
+  // Marks from before the logbook are never unaided, and are solved just if they're the answer.
+  claim if not @records.has(key_for(edition)) {
+    has_marks = @sheet(edition) != Sheet.blank()
+    result.hints == (if has_marks { none } else { some(0) })
+      and result.is_solved == (has_marks and is_answer(edition, @sheet(edition)))
+  }
+
   if @records.get(key_for(edition)) is some(record) { return record }
   sheet = @sheet(edition)
   if sheet == Sheet.blank() { return Record { hints: 0 } }
@@ -68,7 +86,7 @@ pub fn Progress.keep(edit self, edition: Edition, sheet: Sheet) {
 
   // Playing one notebook never costs the player their work on another.
   claim every other: Edition { other == edition or @sheet(other) == old @sheet(other) }
-  claim every other: Edition { other == edition or @record(other) == old @record(other) }
+  claim every other: Edition { other == edition or has_same_record(old self, self, other) }
 
   var record = @record(edition)
   record.is_solved = record.is_solved or is_answer(edition, sheet)
@@ -85,7 +103,7 @@ pub fn Progress.count_hint(edit self, edition: Edition) {
     else => @record(edition) == before
   }
 
-  claim every other: Edition { other == edition or @record(other) == old @record(other) }
+  claim every other: Edition { other == edition or has_same_record(old self, self, other) }
 
   @records[key_for(edition)] = @record(edition).with_a_hint()
 }
@@ -94,7 +112,9 @@ pub fn Progress.count_hint(edit self, edition: Edition) {
 // puzzle. So whatever goes through a whole shift waits for `check` to write it down.
 pub fn Progress.awaits_check(self, edition: Edition) -> Bool { @awaits_check_at(key_for(edition)) }
 
-pub fn Progress.is_any_awaiting_check(self) -> Bool { @sheets.any((key, _) => @awaits_check_at(key)) }
+pub fn Progress.is_any_awaiting_check(self) -> Bool {
+  @sheets.any((key, _) => @awaits_check_at(key))
+}
 
 fn Progress.awaits_check_at(self, key: Str) -> Bool {
   if @records.has(key) { return false }
@@ -122,8 +142,8 @@ pub fn Progress.check(edit self, edition: Edition) {
 }
 
 // Setting a puzzle takes a millisecond or two, so that's only done for a full sheet.
-pub fn is_answer(edition: Edition, sheet: Sheet) -> Bool {
-  claim result == sheet.spells(set_puzzle(edition).solution)
+fn is_answer(edition: Edition, sheet: Sheet) -> Bool {
+  claim if set_puzzle(edition) returns puzzle { result == puzzle.is_solved_by(sheet) }
 
   sheet.is_full() and set_puzzle(edition).is_solved_by(sheet)
 }

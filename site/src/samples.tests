@@ -36,7 +36,11 @@ pub fn answer(edition: Edition) -> Sheet {
 // A sheet as the version before the logbook wrote it.
 fn earlier_letters(sheet: Sheet) -> Text {
   all_cords()
-    .map(cord => match sheet.sign_at(cord) { some(:tick) => "o"; some(:cross) => "x"; none => "." })
+    .map(cord => match sheet.sign_at(cord) {
+      some(:tick) => "o"
+      some(:cross) => "x"
+      none => "."
+    })
     .join("")
 }
 
