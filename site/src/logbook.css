@@ -24,8 +24,13 @@ h2 { margin: 0; font: italic 600 1.7rem var(--font-heading); color: inherit; out
 
 .logbook :global(:is(button, input):focus-visible) { outline: 2px solid #33281c }
 .logbook :global([role=tablist]) { flex: none; margin: 0; border-color: var(--rule) }
-.logbook :global([role=tab]) { font: 600 1.05rem var(--font-heading); color: var(--pencil) }
-.logbook :global([role=tab][aria-selected=true]) { color: #a92c22; border-color: #a92c22 }
+.logbook :global([role=tab]) { font: 600 1.05rem var(--font-heading) }
+
+/* A high-contrast theme gives the chosen tab a background of its own, which red ink is lost on. */
+@media (forced-colors: none) {
+  .logbook :global([role=tab]) { color: var(--pencil) }
+  .logbook :global([role=tab][aria-selected=true]) { color: #a92c22 }
+}
 
 .leaf { display: flex; flex: 1; flex-direction: column; gap: 0.6rem; min-height: 0; padding: 0 }
 

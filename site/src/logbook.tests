@@ -203,3 +203,12 @@ test "on a phone the logbook fits, and a tap opens a notebook" {
   tab.tap("Open Day 9999")
   expect seal(tab) is not none and not tab.overflows_horizontally(css("html"))
 }
+
+test "a click anywhere on a row opens its notebook" {
+  tab = open_with_save(solved_save([7, 8, 9]))
+  tab.click("Logbook")
+  tab.point_at(css(".entries tr:has([aria-label='Open Day 8'])"), 400.0, 10.0)
+  tab.pointer_down()
+  tab.pointer_up()
+  expect open_notebook(tab) == "Day No. 8"
+}
