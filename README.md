@@ -20,6 +20,7 @@ a screen reader.
   other, and doing it again rubs the mark out. You can also drag a cord between two sockets of the
   drawing, or tap one and then the other.
 - **Hint** first says where to look, then gives the reasoning, and then offers to write it in.
+- **On a phone,** the "Calls" and "Grids" buttons under the drawing go straight to each.
 - **The shifts** get harder. By day, each call is missing just one cord. In the evening, you have to
   find the one number at which two missing cords can meet. At night, that takes crosses too.
 
@@ -57,6 +58,13 @@ These must always hold:
 - **Trouble with saving is quiet.** If storage is full, the page says so once, and doesn't warn again
   on leaving. If a save can't be read, every notebook opens blank and the logbook is empty, without
   a word, though the text is kept under "progress.unread".
+- **Earlier games are checked once.** Telling whether a full sheet from before the logbook is the
+  answer takes a millisecond or two, so the page does that in the background: about 7 seconds for
+  3,000. Meanwhile the logbook opens as usual and says how many it has yet to list, and "Play No."
+  waits if it would have to pass one.
+- **The version before the logbook doesn't know its records.** A tab that has been open since then
+  says that it can't save once there's a record, until it's reloaded. Rolling the site back drops
+  the records, and keeps the marks.
 - **"Clear the grids" doesn't ask first.** Undo brings the marks back, but not after a reload, a
   change of notebook or another tab's move.
 - **A contradiction can take a while to show.** A call with a gap of three or four legs is never
@@ -95,14 +103,21 @@ These must always hold:
 | A contradiction is always found for a call that reaches the wrong person or is blocked in a gap of one or two legs, for a row or a column with no cell left, and for a whole wiring that doesn't fit the calls. | contradiction.stet |
 | A notebook's marks read back as they were kept, and keeping them changes no other notebook's. | progress.stet, play.stet |
 | Saving a move, an undo or a redo writes just the cells that it changed. Marks that another tab has saved meanwhile stay, unless a new tick unplugs them. | play.stet |
+| A notebook becomes solved exactly when a sheet that's kept for it is the answer, with the count that it had then. From then on its record never changes. | progress.stet |
+| Counting a hint adds one to an unsolved notebook's count, if it has a count, and nothing else changes a count. A notebook that has had a hint, or may have, never becomes unaided. | progress.stet |
+| Marks from before the logbook have no count, and are solved just if they're the answer. Checking them changes no record. | progress.stet |
+| A move or a hint changes no other notebook's record, and noting that one was opened changes none. | progress.stet, play.stet |
+| A shift's lists are in number order, and have each begun or solved notebook with its own record, and no others. Only an earlier game that awaits its check may be left out. | listing.stet |
+| The notebook that's offered next is unsolved, and all that it skips are solved. Once earlier games are checked, there's none only if the rest of the shift is solved. | listing.stet |
 | No move, undo or redo changes which notebook is open. Opening one starts from its own saved marks, with nothing to undo, and so does taking in another tab's marks. | play.stet |
 
 A puzzle has one `Wiring`, which has no method that changes it, so it's the same for every call.
 
 The compiler also holds every handler, including any that's added later, to the claims in app.stet.
-Once the page has loaded, only the picker and the buttons of a solved game open a notebook, so a move
-or a hint can't. Marks are kept only under the notebook that they were made in. And only `game.save`,
-`game.open` and the bell's switch write to the browser's storage.
+Once the page has loaded, only the picker, the logbook and the buttons of a solved game open a
+notebook, so a move or a hint can't. Marks are kept only under the notebook that they were made in.
+A hint is counted before it's worded, and only asking for one counts. And only `game.save`,
+`game.open`, `game.count_hint`, `game.check` and the bell's switch write to the browser's storage.
 
 ### Where the proofs stop
 
@@ -111,8 +126,11 @@ or a hint can't. Marks are kept only under the notebook that they were made in. 
 - The blamed marks all bear on the contradiction, but needn't be the fewest that would show it. The
   page shows one contradiction at a time.
 - The proofs about saving end at the `Progress` value. Its JSON, the browser's storage, and the lines
-  of `game.save` and `game.open` that hand it over are only tested. If two tabs save within a few
-  milliseconds of each other, one of the two moves may be lost.
+  of game.stet that hand it over are only tested. If two tabs save within a few milliseconds of each
+  other, one of the two moves or hints may be lost.
+- The claims about records suppose that the setter finishes. That a hint is counted just once, and
+  for the open notebook, is only tested. So are the logbook's totals and counts of cords, and that
+  "Play No." goes upward and round from 9999 to 1.
 - No claim says which sheet Undo or Redo brings back, or which notebook a shift reopens.
 - No claim says what a view draws, or which rule a control calls.
 
@@ -133,6 +151,9 @@ backward call and one that crosses a panel twice. It proposes notebooks until on
   kinds of call, and that a panel has at most one straight cord.
 - That marks, hints, Undo, Redo, shifts and reloads in two tabs agree with a plain model, and that a
   game saved by the first version still opens. That each shift reopens its last notebook.
+- That the logbook agrees with a plain model when two tabs miss each other's saves, and that looking
+  at it saves nothing. That it opens within a second with 3,000 earlier games, or with all 29,997
+  notebooks solved, which test/logbook-size.py times.
 - That a hint never stays up once it's wrong or used up. That's checked after every event in every
   page test.
 - That the game fits without scrolling at 77 window sizes, from 1121×660 to 1920×1000, with the test
@@ -147,11 +168,11 @@ No test listens to the bell.
 ## The code
 
 The rules are in the files above, and setter.stet makes the puzzles. game.stet and hints.stet hold
-the state, play.stet is the open notebook, and progress.stet is what's saved. app.stet puts the views
-together, each of which has its style sheet beside it.
+the state, play.stet is the open notebook, and progress.stet is what's saved, including the
+records of record.stet. app.stet puts the views together, each of which has its style sheet beside it.
 
-It uses Stet's look, icons, dialog, toasts, tooltips, shortcuts and extra/undo. It leaves
-extra/data_table and its grid, which are for records that are sorted, filtered and typed into: a
-wiring grid is a fixed board of buttons, and the notebook's order is part of the puzzle. It leaves
-widgets/list_keys, which moves along one axis, and widgets/tabs, since the shifts choose a puzzle
-and have no panels of their own.
+It uses Stet's look, icons, dialog, toasts, tooltips, shortcuts and extra/undo, and the logbook uses
+widgets/tabs and extra/data_table. The game itself leaves extra/data_table and its grid, which are
+for records that are sorted, filtered and typed into: a wiring grid is a fixed board of buttons, and
+the notebook's order is part of the puzzle. It leaves widgets/list_keys, which moves along one axis.
+The picker leaves widgets/tabs, since its shifts choose a puzzle and have no panels of their own.
