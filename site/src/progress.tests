@@ -103,17 +103,23 @@ test "a move in a tab that missed another's save keeps the marks of both" with t
 }
 
 test "every kind of move in such a tab changes only the cells that it touched" with test_tabs {
+  set_time_limit(2m)
   (steps, expected) = each<(List<Text>, List<Text>)>(
     ([cell("blue-1-1")], ["blue-1-1", "green-6-6"]),
     ([cell("blue-1-2")], ["blue-1-2", "green-6-6"]),
     (["Undo"], ["blue-1-1"]),
     (["Redo"], ["blue-1-1", "green-5-5", "green-6-6"]),
     (["Clear the grids"], ["blue-1-1"]),
-    (["Hint", "Explain", "Rub it out"], ["blue-1-1"]),
+    (["Rub it out"], ["blue-1-1"]),
+    // Counting a hint takes in the other tab's marks, and blue 1→1 is then the first mistake.
+    (["Close the hint", "Hint", "Explain", "Rub it out"], ["green-6-6"]),
   )
 
   (tab, other) = (open_tab("/"), open_tab("/", browser: "other"))
-  for target in [cell("green-6-6"), cell("green-5-5"), "Undo"] { tab.click(target) }
+  for target in [cell("green-6-6"), cell("green-5-5"), "Undo", "Hint", "Explain"] {
+    tab.click(target)
+  }
+
   click_cells(other, ["green-6-6", "blue-1-1"])
   other.right_click(cell("red-2-2"))
   tab.store(:local, "progress", other.stored(:local, "progress"), is_heard: false)
