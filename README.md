@@ -37,9 +37,15 @@ and then the solved ones, and opens any notebook by its number.
   nothing lowers the count.
 - **A notebook is solved** from the first moment that its ticks are the answer. Its record is the
   count as it stood then, and is "unaided" if that was none. A sign then shows beside its number.
-- **A notebook is begun** if it isn't solved, and has a mark or a counted hint.
-- **A notebook with marks from before the logbook** is listed for good, with "hints not recorded",
-  and is never unaided. One whose grids had been cleared has no marks, so it starts afresh.
+- **A notebook is begun** if it isn't solved, and has a mark or a counted hint, unless it's given up.
+- **A notebook with marks from before the logbook** is listed until it's given up, with "hints not
+  recorded", and is never unaided. One whose grids had been cleared has no marks, so it starts afresh.
+- **"Give up"** on a begun notebook's row asks first. It then rubs out the marks and takes the row
+  away, and any tab that has the notebook open loses its Undo, its Redo and any hint that's showing.
+  The next mark or hint lists it again. If another tab solves it before the player confirms, it's
+  left as it is.
+- **A notebook that's given up keeps its count of hints,** or its "hints not recorded", and the
+  question says so. Otherwise a player could read the hints, give up, and solve it "unaided".
 - **The winning message** gives the record, and offers the shift's next unsolved notebook, going
   round from 9999 to 1.
 
@@ -50,6 +56,10 @@ These must always hold:
 - A notebook is unaided only if no hint was shown for it, in any tab, before it was first solved.
 - Playing one notebook never changes another's marks or record, and looking at the logbook changes
   none.
+- Nothing is given up unless the player confirms it.
+- Giving up one notebook never changes another's marks or record.
+- A notebook that's been given up stays off the list, through reloads and in every tab, until it's
+  played again. Merely opening it doesn't bring it back.
 
 ## Limits
 
