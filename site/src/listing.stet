@@ -12,10 +12,12 @@ pub data Listing { begun: List<Entry> = [], solved: List<Entry> = [], unchecked:
 
 pub fn Listing.unaided_count(self) -> Int { @solved.count(it => it.record.is_unaided()) }
 
-// Hints that weren't recorded mean that it once had marks, which lists it for good.
+// Hints that weren't recorded mean that it once had marks, which lists it until it's given up.
 spec fn is_begun(progress: Progress, edition: Edition) -> Bool {
   record = progress.record(edition)
-  not record.is_solved and (record.hints != 0 or progress.sheet(edition) != Sheet.blank())
+  not record.is_solved
+    and not progress.is_given_up(edition)
+    and (record.hints != 0 or progress.sheet(edition) != Sheet.blank())
 }
 
 spec fn is_in_order(entries: [Entry]) -> Bool {
@@ -59,6 +61,7 @@ pub fn listing(progress: Progress, shift: Shift) -> Listing {
 
     sheet = progress.sheet(edition)
     if record.hints == 0 and sheet == Sheet.blank() { continue }
+    if progress.is_given_up(edition) { continue }
     found.begun.push(Entry { number, record, cords: Panel.all.sum(it => sheet.cord_count(it)) })
   }
 

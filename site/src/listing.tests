@@ -42,6 +42,25 @@ test "a full sheet from before the logbook is listed once it's been checked" {
   }
 }
 
+test "a notebook that's given up isn't listed until it gets a mark or a hint" {
+  var progress = earlier_progress([(day(1), Sheet.of([tick(:red, 1, 1)]))])
+  progress.count_hint(day(2))
+  for edition in [day(1), day(2)] {
+    progress.give_up(edition)
+    progress.note_open(edition)
+    progress.check(edition)
+    progress.keep(edition, Sheet.blank())
+  }
+
+  expect listing(progress, :day) == Listing {}
+  progress.keep(day(1), Sheet.of([cross(:red, 2, 2)]))
+  progress.count_hint(day(2))
+  expect listing(progress, :day).begun == [
+    Entry { number: 1, record: Record { hints: none }, cords: 0 },
+    Entry { number: 2, record: Record { hints: 2 }, cords: 0 },
+  ]
+}
+
 test "the next unsolved notebook is found by going on, and round from the last to the first" {
   progress = solved_by_day([1, 2, 3, 5, 9999])
   expect next_unsolved(progress, day(1)) == day(4) and next_unsolved(progress, day(5)) == day(6)
@@ -58,7 +77,7 @@ test "the last unsolved notebook is found from the one after it, and then there'
 
 // The sheets that a move can lead to. `wrong` is full too.
 type Grids = blank | one_cross | all_but_one | wrong | right
-type Step = write(Grids) | undo | redo | hint | hear_other_tab | open(Bool) | check
+type Step = write(Grids) | undo | redo | hint | hear_other_tab | open(Bool) | check | give_up
 type Steps = List<(Bool, Step)> where it.size <= 24
 
 fn sheet_of(grids: Grids, number: Number) -> Sheet {
@@ -72,13 +91,19 @@ fn sheet_of(grids: Grids, number: Number) -> Sheet {
 }
 
 // All that has happened to a notebook, from which the ticket's words give its line in the logbook.
-data Story { is_earlier: Bool, hints: Int = 0, hints_when_solved: Int? = none }
+data Story {
+  is_earlier: Bool,
+  hints: Int = 0,
+  hints_when_solved: Int? = none,
+  is_given_up: Bool = false,
+}
 
 fn Story.line(self, number: Int, sheet: Sheet) -> Text? {
   if @hints_when_solved is some(count) {
     return "{number} solved, {if @is_earlier { "?" } else { "{count}" }}"
   }
 
+  if @is_given_up { return none }
   if not @is_earlier and @hints == 0 and sheet.marks().is_empty() { return none }
   cords = sheet.marks().count(mark => mark.sign == :tick)
   "{number} begun with {cords}, {if @is_earlier { "?" } else { "{@hints}" }}"
@@ -123,6 +148,15 @@ test "two tabs that may miss each other's saves keep the logbook that a plain mo
       :hear_other_tab => _ = tab.catch_up(progress)
       :open(is_other) => tab = Play.resume(day(if is_other { 2 } else { 1 }), progress)
       :check => progress.check(edition)
+      :give_up => {
+        progress.give_up(edition)
+        stories[at].is_given_up = stories[at].hints_when_solved is none
+        if stories[at].is_given_up { expect progress.sheet(edition).marks().is_empty() }
+      }
+    }
+
+    if step == :hint or not progress.sheet(edition).marks().is_empty() {
+      stories[at].is_given_up = false
     }
 
     ticked = progress.sheet(edition).marks().filter(mark => mark.sign == :tick)

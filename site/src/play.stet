@@ -52,15 +52,17 @@ pub fn Play.redo(edit self) -> Bool {
   @history.redo(edit @sheet)
 }
 
-// Takes the marks that another tab has saved, and returns false if they're no different. The
-// history is dropped, since Undo would otherwise erase what the other tab did.
+// Takes the marks that another tab has saved, and returns false if there's nothing to take. The
+// history is dropped, since Undo would otherwise erase what the other tab did. A notebook that's
+// given up loses it even if its grids were blank already, since Undo would bring its marks back.
 pub fn Play.catch_up(edit self, progress: Progress) -> Bool {
-  claim @sheet == progress.sheet(@edition) and result == (@sheet != old @sheet)
+  claim @sheet == progress.sheet(@edition)
+  claim result == (@sheet != old @sheet or progress.is_given_up(@edition))
   claim if result { not @can_undo() and not @can_redo() } else { identical(self, old self) }
   claim if result { @previous == @sheet }
 
   theirs = progress.sheet(@edition)
-  if theirs == @sheet { return false }
+  if theirs == @sheet and not progress.is_given_up(@edition) { return false }
   (@previous, @sheet) = (theirs, theirs)
   @history.clear()
   true

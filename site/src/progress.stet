@@ -12,9 +12,11 @@ pub type Progress {
   sheets: Map<Text, Text> = Map(),
   // A sheet that has no record was saved before there was a logbook.
   records: Map<Text, Record> = Map(),
+  // The notebooks that have been given up, and not played since.
+  given_up: Set<Text> = Set(),
 }
-  // Only `keep` can change any notebook's marks.
-  claim every pub method except [keep] { identical(@sheets, old @sheets) }
+  // Only `keep` and `give_up` can change any notebook's marks.
+  claim every pub method except [keep, give_up] { identical(@sheets, old @sheets) }
   // Only a move or a hint can change a record.
   claim every pub method except [keep, count_hint] {
     every edition: Edition { has_same_record(old self, self, edition) }
@@ -93,6 +95,9 @@ pub fn Progress.keep(edit self, edition: Edition, sheet: Sheet) {
   @note_open(edition)
   @sheets[key_for(edition)] = encode(sheet)
   @records[key_for(edition)] = record
+
+  // A tab that hasn't heard may rub out marks that have gone already, which isn't playing again.
+  if sheet != Sheet.blank() { @given_up.swap_remove(key_for(edition)) }
 }
 
 pub fn Progress.count_hint(edit self, edition: Edition) {
@@ -106,6 +111,20 @@ pub fn Progress.count_hint(edit self, edition: Edition) {
   claim every other: Edition { other == edition or has_same_record(old self, self, other) }
 
   @records[key_for(edition)] = @record(edition).with_a_hint()
+  @given_up.swap_remove(key_for(edition))
+}
+
+pub fn Progress.is_given_up(self, edition: Edition) -> Bool { @given_up.has(key_for(edition)) }
+
+// The record stays, or a player could read the hints, give up, and then solve it "unaided".
+pub fn Progress.give_up(edit self, edition: Edition) {
+  record = @record(edition)
+
+  // Another tab may have solved it while the player was being asked.
+  if record.is_solved { return }
+  @records[key_for(edition)] = record
+  _ = @sheets.swap_remove(key_for(edition))
+  @given_up.add(key_for(edition))
 }
 
 // The record of a full sheet from before the logbook is slow to work out, since that takes its

@@ -32,7 +32,7 @@ test "a game that the first version saved still opens, and keeps its letters" wi
   expect tab.stored(:local, "progress") != saved
   tab.click("Undo")
   expect tab.stored(:local, "progress")
-    == saved.replace(`"}}`, `"},"records":{"night-12":{"solved":false}}}`)
+    == saved.replace(`"}}`, `"},"records":{"night-12":{"solved":false}},"given_up":[]}`)
 }
 
 test "a record keeps the count as it stood when the notebook was first solved" {
@@ -61,6 +61,36 @@ test "marks from before the logbook have no count, even once they're cleared" {
   expect progress.record(day(1)) == expected
   progress.keep(day(1), Sheet.blank())
   expect progress.record(day(1)) == expected
+}
+
+test "giving up rubs out an unsolved notebook's marks, and leaves a solved one as it is" {
+  var progress = earlier_progress([(day(1), answer(day(1))), (day(2), answer(day(1)))])
+  progress.keep(day(3), answer(day(3)))
+  before = copy progress
+  for number in [1, 3] { progress.give_up(day(number)) }
+  expect progress == before
+  progress.give_up(day(2))
+  expect progress.is_given_up(day(2)) and progress.sheet(day(2)) == Sheet.blank()
+  expect progress.last_open() == day(3)
+}
+
+test "giving up doesn't let a notebook that has had a hint, or may have, be solved unaided" {
+  var progress = earlier_progress([(day(1), Sheet.of([cross(:red, 1, 1)]))])
+  progress.count_hint(day(2))
+  progress.keep(day(3), Sheet.of([cross(:red, 1, 1)]))
+  for number in 1..=3 {
+    progress.give_up(day(number))
+    progress.keep(day(number), answer(day(number)))
+  }
+
+  expect progress.record(day(1)) == Record { hints: none, is_solved: true }
+  expect progress.record(day(2)) == Record { hints: 1, is_solved: true }
+  expect progress.record(day(3)).is_unaided()
+}
+
+test "notebooks that were given up are read as this version saved them" {
+  progress = json.decode<Progress>(`{"records":{"day-1":{"hints":2}},"given_up":["day-1"]}`)
+  expect progress.is_given_up(day(1)) and not progress.is_given_up(day(2))
 }
 
 test "records are read as this version saved them" {
