@@ -1,5 +1,6 @@
 // The Crossed Switchboard: deduce how three telephone panels are wired, from a notebook of calls.
 import icons { Icon }
+import widgets/dialog
 import widgets/shortcuts
 import widgets/toasts
 import widgets/tooltips
@@ -24,7 +25,15 @@ claim never uses Play.resume except [game.playing, Picker, status.Solved, logboo
 
 // Marks are only ever saved under the notebook that they were made in.
 claim never uses Progress.keep except [Play.keep_in]
-claim never uses Storage.set except [game.save, game.open, game.count_hint, game.check, BellSwitch]
+
+claim never uses Storage.set except [
+  game.save,
+  game.open,
+  game.count_hint,
+  game.check,
+  game.give_up,
+  BellSwitch,
+]
 
 // No hint is shown without being counted, and only asking for one adds to a count.
 claim before advice_for(_, _, _) { game.count_hint called }
@@ -87,6 +96,7 @@ view Page() {
     </main>
     <Help/>
     if logbook.is_open { <Logbook/> }
+    <dialog.ConfirmDialog/>
     <toasts.ToastList/>
     <tooltips.Tooltips/>
   </div>

@@ -147,6 +147,11 @@ pub fn count_hint() {
   take_other_tabs_marks()
 }
 
+pub fn give_up(unwanted: Edition) {
+  @saved.change(progress => progress.give_up(unwanted))
+  take_other_tabs_marks()
+}
+
 // A few at a time, so that the game can be played meanwhile.
 const checks_at_once = 50
 

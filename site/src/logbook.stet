@@ -20,6 +20,35 @@ fn choose(edition: Edition) {
   @is_open = false
 }
 
+action ask_to_give_up(edition: Edition) {
+  skip if running
+
+  hints = match game.logged.record(edition).hints {
+    some(0) => ""
+    some(_) => " If you play it again, its hints will still count."
+    none => " If you play it again, it will still say “hints not recorded”."
+  }
+
+  is_confirmed = await dialog.confirm(
+    "Give up {edition.shift.title} {edition.number}?",
+    detail: "Its marks will be rubbed out.{hints}",
+    accept: "Give it up",
+    decline: "Keep it",
+    is_destructive: true,
+  )
+  if is_confirmed { game.give_up(edition) }
+  focus_near(edition)
+}
+
+// If the notebook's row has gone, the focus goes to its neighbor, and a long list keeps its place.
+fn focus_near(edition: Edition) {
+  begun = listing(game.logged, edition.shift).begun
+  match begun.first_where(it => it.number >= edition.number) else begun.last() {
+    some(near) => Window.focus("give-up-{near.number}")
+    none => Window.focus("logbook-title")
+  }
+}
+
 pub view Logbook() {
   var shift = game.edition.shift
 
@@ -116,6 +145,7 @@ view Entries(shift: Shift, lines: List<Line>) {
     data_table.column("number", "Notebook", sortable: false),
     data_table.column("progress", "Progress", sortable: false),
     data_table.column("hints", "Hints", sortable: false),
+    data_table.actions_column("Actions"),
   ]
   live table = data_table.table(lines, line => "{line.number}", @columns, is_paged: false)
 
@@ -131,8 +161,20 @@ view Entries(shift: Shift, lines: List<Line>) {
           "No. {line.number}"
         </button>
         "progress" => <span class.stamped={line.is_solved}>{line.progress}</span>
-        else => "{line.hints}"
+        "hints" => "{line.hints}"
+        else => if not line.is_solved { <GiveUp edition={Edition { shift, number: line.number }}/> }
       }
     }
   </data_table.Table>
+}
+
+view GiveUp(edition: Edition) {
+  <button
+    id="give-up-{edition.number}"
+    class="plain give-up"
+    aria-label="Give up {edition.shift.title} {edition.number}"
+    on.click={ask_to_give_up(edition)}
+  >
+    "Give up"
+  </button>
 }

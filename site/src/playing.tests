@@ -88,11 +88,13 @@ pub fn open_with_save(saved: Str, address: Str = "/") -> BrowserTab {
   tab
 }
 
-// The open logbook's totals, and then each of its rows.
+// The open logbook's totals, and then each of its rows, without the column of buttons.
 pub fn open_leaf(tab: BrowserTab) -> List<Text> {
   (counts, words) = (tab.texts(css(".totals dd")), tab.texts(css(".totals dt")))
   totals = List.filled_by(counts.size, at => "{counts[at]} {words[at]}").join(", ")
-  rows = tab.texts(css(".entries tr:has(.row-link) td")).chunks(3).map(row => row.join(", "))
+  rows = tab.texts(css(".entries tr:has(.row-link) td:not(:last-child)"))
+    .chunks(3)
+    .map(row => row.join(", "))
   [totals] + rows
 }
 
@@ -108,4 +110,9 @@ pub const empty_leaf: List<Text> = ["0 solved, 0 unaided, 0 begun"]
 
 pub fn open_notebook(tab: BrowserTab) -> Text {
   tab.texts(css("[aria-label=Shift] [aria-pressed=true], .edition")).join(" ")
+}
+
+// Gives up a notebook, such as "Day 1", that the open logbook lists.
+pub fn give_up_notebook(tab: BrowserTab, name: Str) {
+  for label in ["Give up {name}", "Give it up"] { tab.click(label) }
 }
