@@ -50,8 +50,8 @@ form p { width: 100%; margin: 0; font: italic 1rem var(--font-heading); color: #
 
 .entries { min-height: 8rem; margin: 0; padding: 0; background: none; border: 0; border-radius: 0 }
 .entries :global(table) { width: 100%; min-width: 0 }
-.entries :global(th:first-child) { width: 24% }
-.entries :global(th:nth-child(2)) { width: 29% }
+.entries :global(th:first-child) { width: 26% }
+.entries :global(th:nth-child(2)) { width: 28% }
 .entries :global(tr) { --row-background: #0000 }
 .entries :global(tbody tr:hover) { --row-background: #d9b95c30 }
 .entries :global(tr:has([aria-current])) { --row-background: #f3cd5a80 }
@@ -74,16 +74,15 @@ form p { width: 100%; margin: 0; font: italic 1rem var(--font-heading); color: #
 
 .row-link { font: inherit; font-weight: 700; color: inherit; cursor: pointer }
 
-/* A pencilled note in the margin. It lies above the link that covers the rest of its row. */
+/* A pencilled note in the margin. */
 .give-up {
-  position: relative;
-  z-index: 1;
+  position: static;
   width: 100%;
   min-height: 2.25rem;
   font: italic 0.9rem var(--font-heading);
   color: var(--pencil);
   text-align: center;
-  white-space: nowrap;
+  white-space: normal;
   text-decoration: underline dotted;
   text-underline-offset: 0.2em;
   outline-offset: -2px;
@@ -91,7 +90,10 @@ form p { width: 100%; margin: 0; font: italic 1rem var(--font-heading); color: #
 }
 
 .give-up:hover { color: #a92c22 }
-.entries :global(td:last-child) { padding: 0 }
+
+/* It takes every tap on its cell, over the link that covers the row. */
+.entries :global(td:last-child:has(button)) { position: relative; padding: 0 }
+.give-up::after { position: absolute; inset: 0; content: "" }
 
 .stamped {
   padding: 0 0.35rem;

@@ -413,3 +413,17 @@ test "on a phone a tap gives up a notebook, and the button cuts off nothing in i
   expect open_leaf(tab) == ["1 solved, 0 unaided, 0 begun", "No. 9999, Solved, hints not recorded"]
   expect open_notebook(tab) == "Day No. 1"
 }
+
+test "a press anywhere in the button's cell asks, and one beside it opens the notebook" {
+  tab = open_with_save(`{"records":{"day-8":{"hints":1}}}`)
+  tab.click("Logbook")
+  tab.point_at(css(".entries td:has(.give-up)"), 20.0, 1.0)
+  tab.pointer_down()
+  tab.pointer_up()
+  tab.click("Keep it")
+  expect open_notebook(tab) == "Day No. 1"
+  tab.point_at(css(".entries tr:has(.give-up)"), 400.0, 10.0)
+  tab.pointer_down()
+  tab.pointer_up()
+  expect open_notebook(tab) == "Day No. 8"
+}
