@@ -67,7 +67,9 @@ pub view Help() {
       " lists the notebooks that you’ve begun or solved, and opens any by its number. "
       "Each hint counts once when it appears, and a notebook keeps the count from when you first "
       "solved it: none makes it “unaided”. A seal then shows beside its number, and “Play No.” "
-      "skips it. Games from before the logbook say “hints not recorded”."
+      "skips it. Games from before the logbook say “hints not recorded”. "
+      "“Give up” rubs out a begun notebook’s marks and takes it off the list, though its hints "
+      "still count if you play it again."
     </p>
     <details>
       <summary>"Keyboard"</summary>
