@@ -39,6 +39,10 @@ claim never uses Storage.set except [
 claim before advice_for(_, _, _) { game.count_hint called }
 claim never uses Progress.count_hint except [hints.ask]
 
+// Nothing is given up unless the player confirms it.
+claim before game.give_up(_) { dialog.confirm returned true }
+claim never uses Progress.give_up except [game.give_up]
+
 // In one column the calls are far below the grids, so there's a button that goes to each.
 fn go_to(id: Str) {
   Window.focus(id)

@@ -17,6 +17,8 @@ pub type Progress {
 }
   // Only `keep` and `give_up` can change any notebook's marks.
   claim every pub method except [keep, give_up] { identical(@sheets, old @sheets) }
+  // Only a move or a hint brings back a notebook that's been given up, so opening it can't.
+  claim every pub method except [keep, count_hint, give_up] { identical(@given_up, old @given_up) }
   // Only a move or a hint can change a record.
   claim every pub method except [keep, count_hint] {
     every edition: Edition { has_same_record(old self, self, edition) }
@@ -86,6 +88,12 @@ pub fn Progress.keep(edit self, edition: Edition, sheet: Sheet) {
   claim @record(edition).is_solved
     == ((old @record(edition)).is_solved or is_answer(edition, sheet))
 
+  // A mark brings this notebook back if it was given up, and no other.
+  claim every it: Edition {
+    is_played = it == edition and sheet != Sheet.blank()
+    @is_given_up(it) == (old @is_given_up(it) and not is_played)
+  }
+
   // Playing one notebook never costs the player their work on another.
   claim every other: Edition { other == edition or @sheet(other) == old @sheet(other) }
   claim every other: Edition { other == edition or has_same_record(old self, self, other) }
@@ -109,6 +117,7 @@ pub fn Progress.count_hint(edit self, edition: Edition) {
   }
 
   claim every other: Edition { other == edition or has_same_record(old self, self, other) }
+  claim every it: Edition { @is_given_up(it) == (old @is_given_up(it) and it != edition) }
 
   @records[key_for(edition)] = @record(edition).with_a_hint()
   @given_up.swap_remove(key_for(edition))
@@ -118,6 +127,18 @@ pub fn Progress.is_given_up(self, edition: Edition) -> Bool { @given_up.has(key_
 
 // The record stays, or a player could read the hints, give up, and then solve it "unaided".
 pub fn Progress.give_up(edit self, edition: Edition) {
+  claim if (old @record(edition)).is_solved {
+    identical(self, old self)
+  } else {
+    @is_given_up(edition) and @sheet(edition) == Sheet.blank()
+  }
+
+  // Giving up one notebook never costs the player their work on another, or hides it.
+  claim every other: Edition { other == edition or @sheet(other) == old @sheet(other) }
+  claim every other: Edition {
+    other == edition or @is_given_up(other) == old @is_given_up(other)
+  }
+
   record = @record(edition)
 
   // Another tab may have solved it while the player was being asked.
