@@ -19,6 +19,17 @@ OPEN_LOGBOOK = f"""(async () => {{
 
 TOTALS = "[...document.querySelectorAll('.totals dd')].map(it => it.textContent).join(' ')"
 
+# Gives up the first row, and gives the milliseconds from confirming until the totals have changed.
+GIVE_UP = f"""(async () => {{
+  {element(".give-up")}.click()
+  while (!{element("[role=alertdialog]")}) await new Promise(requestAnimationFrame)
+  const [before, start] = [{TOTALS}, performance.now()]
+  {element("[role=alertdialog] button:last-child")}.click()
+  while ({TOTALS} == before && performance.now() - start < 5000) await new Promise(requestAnimationFrame)
+  await new Promise(requestAnimationFrame)
+  return performance.now() - start
+}})()"""
+
 
 def save(shifts, count, letters, record=None):
     keys = [f"{shift}-{number}" for shift in shifts for number in range(1, count + 1)]
@@ -57,6 +68,12 @@ def faults(browser, origin, saved, totals):
         time.sleep(0.25)
     if shown != totals:
         yield f"the totals were {shown}, and not {totals}"
+
+    if not totals.endswith(" 0"):
+        times = [round(browser.evaluate(GIVE_UP)) for _ in range(3)]
+        print(f"Giving up took {times} ms.")
+        if min(times) > 1000:
+            yield f"giving up took {min(times)} ms"
     browser.close_tab()
 
 
