@@ -1,10 +1,20 @@
 // Plays in two tabs at once, and compares both with a plain model after every action.
 import test_tabs { BrowserTab, css, open_tab }
-import ./playing { cell, crosses, read_logbook, ticks }
+import ./playing { cell, crosses, give_up_notebook, open_notebook, read_logbook, ticks }
 
 // With only four cells, marks often land on each other or share a socket.
 type Corner = Int where 5 <= it <= 6
-type Action = mark(Sign, Corner, Corner) | hint | clear | undo | redo | open(Shift) | reload
+
+type Action =
+  | mark(Sign, Corner, Corner)
+  | hint
+  | clear
+  | undo
+  | redo
+  | open(Shift)
+  | reload
+  | give_up
+
 type Side = left | right
 type Turns = List<(Side, Action)> where it.size <= 16
 
@@ -53,6 +63,12 @@ fn act(tab: BrowserTab, action: Action) {
     :redo => tab.press_in("Hint", "ctrl+shift+z")
     :open(shift) => tab.click(shift.title)
     :reload => tab.reload()
+    :give_up => {
+      name = open_notebook(tab).replace("No. ", "")
+      tab.click("Logbook")
+      if tab.is_visible("Give up {name}") { give_up_notebook(tab, name) }
+      tab.click("Close the logbook")
+    }
   }
 }
 
@@ -61,7 +77,7 @@ test "two tabs agree with a plain model, whatever is done in either" (turns: Tur
   tabs = [open_tab("/?shift=day&notebook=1"), open_tab("/?shift=day&notebook=1")]
   tabs[0].click("Turn the bell off")
   var kept = [Marks {}, Marks {}, Marks {}], models = [ModelTab {}, ModelTab {}]
-  var hints_shown = [0, 0, 0]
+  var hints_shown = [0, 0, 0], is_given_up = [false, false, false]
   for (side, action) in turns {
     (here, there) = (Int(side), 1 - Int(side))
     act(tabs[here], action)
@@ -86,8 +102,16 @@ test "two tabs agree with a plain model, whatever is done in either" (turns: Tur
       }
       :open(next) => if next != shift { models[here] = ModelTab { shift: next } }
       :reload => models[here] = ModelTab { shift }
+      :give_up => if before != Marks {} or hints_shown[Int(shift)] > 0 {
+        after = Marks {}
+        is_given_up[Int(shift)] = true
+        for edit model in models {
+          if model.shift == shift { model = ModelTab { shift } }
+        }
+      }
     }
 
+    if after != Marks {} { is_given_up[Int(shift)] = false }
     if after != before {
       if action is :mark(_, _, _) | :hint | :clear {
         models[here].past.push(before)
@@ -111,7 +135,7 @@ test "two tabs agree with a plain model, whatever is done in either" (turns: Tur
     (marks, count) = (kept[Int(model.shift)], hints_shown[Int(model.shift)])
     rows = read_logbook(tabs[index])[1..]
     counted = if count == 0 { "no hints" } else { count.with_noun("hint", "hints") }
-    if count == 0 and marks == Marks {} {
+    if is_given_up[Int(model.shift)] or (count == 0 and marks == Marks {}) {
       expect rows.is_empty()
     } else {
       expect rows.join("|") == "No. 1, {marks.ticks.size} of 18 cords, {counted}"
