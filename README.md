@@ -72,9 +72,10 @@ These must always hold:
   answer takes a millisecond or two, so the page does that in the background: about 7 seconds for
   3,000. Meanwhile the logbook opens as usual and says how many it has yet to list, and "Play No."
   waits if it would have to pass one.
-- **The version before the logbook doesn't know its records.** A tab that has been open since then
-  says that it can't save once there's a record, until it's reloaded. Rolling the site back drops
-  the records, and keeps the marks.
+- **Older versions don't know all that's saved.** A tab that has one open says that it can't save
+  once this version has, until it's reloaded. Rolling the site back to before "Give up" lists a
+  given-up notebook again, without its marks, if it had hints or "hints not recorded". Rolling back
+  to before the logbook drops the records, and keeps the marks.
 - **"Clear the grids" doesn't ask first.** Undo brings the marks back, but not after a reload, a
   change of notebook or another tab's move.
 - **A contradiction can take a while to show.** A call with a gap of three or four legs is never
@@ -117,17 +118,20 @@ These must always hold:
 | Counting a hint adds one to an unsolved notebook's count, if it has a count, and nothing else changes a count. A notebook that has had a hint, or may have, never becomes unaided. | progress.stet |
 | Marks from before the logbook have no count, and are solved just if they're the answer. Checking them changes no record. | progress.stet |
 | A move or a hint changes no other notebook's record, and noting that one was opened changes none. | progress.stet, play.stet |
+| Giving up an unsolved notebook rubs out its marks, and leaves a solved one as it is. It changes no other notebook's marks, hides no other, and changes no record, not even its own. | progress.stet |
+| A notebook that's given up isn't listed as begun. It stays given up until a mark is kept or a hint is counted for it, and no longer. | progress.stet, listing.stet |
 | A shift's lists are in number order, and have each begun or solved notebook with its own record, and no others. Only an earlier game that awaits its check may be left out. | listing.stet |
 | The notebook that's offered next is unsolved, and all that it skips are solved. Once earlier games are checked, there's none only if the rest of the shift is solved. | listing.stet |
-| No move, undo or redo changes which notebook is open. Opening one starts from its own saved marks, with nothing to undo, and so does taking in another tab's marks. | play.stet |
+| No move, undo or redo changes which notebook is open. Opening one starts from its own saved marks, with nothing to undo, and so does taking in another tab's marks, or learning that it's been given up. | play.stet |
 
 A puzzle has one `Wiring`, which has no method that changes it, so it's the same for every call.
 
 The compiler also holds every handler, including any that's added later, to the claims in app.stet.
 Once the page has loaded, only the picker, the logbook and the buttons of a solved game open a
 notebook, so a move or a hint can't. Marks are kept only under the notebook that they were made in.
-A hint is counted before it's worded, and only asking for one counts. And only `game.save`,
-`game.open`, `game.count_hint`, `game.check` and the bell's switch write to the browser's storage.
+A hint is counted before it's worded, and only asking for one counts. A notebook is given up only
+after the player has said yes to a question. And only `game.save`, `game.open`, `game.count_hint`,
+`game.check`, `game.give_up` and the bell's switch write to the browser's storage.
 
 ### Where the proofs stop
 
@@ -141,6 +145,8 @@ A hint is counted before it's worded, and only asking for one counts. And only `
 - The claims about records suppose that the setter finishes. That a hint is counted just once, and
   for the open notebook, is only tested. So are the logbook's totals and counts of cords, and that
   "Play No." goes upward and round from 9999 to 1.
+- That the question names the notebook that's then given up is only tested. So is that each tab
+  learns of it.
 - No claim says which sheet Undo or Redo brings back, or which notebook a shift reopens.
 - No claim says what a view draws, or which rule a control calls.
 
@@ -159,11 +165,12 @@ backward call and one that crosses a panel twice. It proposes notebooks until on
 - On all of them too, by a plain solver that shares none of the game's reasoning: that each call is
   new and usable in its turn, and that each is just as hard as its shift. The same test checks the
   kinds of call, and that a panel has at most one straight cord.
-- That marks, hints, Undo, Redo, shifts and reloads in two tabs agree with a plain model, and that a
-  game saved by the first version still opens. That each shift reopens its last notebook.
+- That marks, hints, Undo, Redo, giving up, shifts and reloads in two tabs agree with a plain model,
+  and that a game saved by the first version still opens. That each shift reopens its last notebook.
 - That the logbook agrees with a plain model when two tabs miss each other's saves, and that looking
   at it saves nothing. That it opens within a second with 3,000 earlier games, or with all 29,997
-  notebooks solved, which test/logbook-size.py times.
+  notebooks solved, which test/logbook-size.py times, as it does giving up.
+- That after giving up, the focus goes to a neighboring row's button, or else stays in the logbook.
 - That a hint never stays up once it's wrong or used up. That's checked after every event in every
   page test.
 - That the game fits without scrolling at 77 window sizes, from 1121×660 to 1920×1000, with the test
