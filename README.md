@@ -99,11 +99,14 @@ These must always hold:
 
 ### Proved
 
+Of the puzzle, where a "leg" is one crossing of a panel, a call's "gap" is the legs that aren't traced
+yet, and a "sheet" is the marks in a notebook's three grids:
+
 | Rule | Where, in site/src |
 |-|-|
 | Each input joins exactly one output, and each output exactly one input. | wiring.stet |
 | The grids never put two cords in one socket. Writing a mark changes nothing else, except that a tick unplugs the cords in its way. | sheet.stet |
-| A trace uses only ticked cords. It stops only where the next one isn't ticked, or where the way back from the subscriber reaches the leg that stopped the way out. Its cords join up leg by leg, from the line and from the subscriber, in the order that the drawing reads them. | trace.stet |
+| A trace uses only ticked cords. It follows them leg by leg from the line, as far as they go. It then does the same back from the subscriber, but never crosses the leg where it first stopped. | trace.stet |
 | One wiring accounts for all of a puzzle's calls, and no other does. | puzzle.stet |
 | The notebook is in order. Each call can be used with only marks that follow from the calls above it. | puzzle.stet |
 | A puzzle counts as solved exactly when the ticks are that wiring's cords. | puzzle.stet |
@@ -112,26 +115,37 @@ These must always hold:
 | A contradiction is never a false alarm. Its marks are on your sheet, and no wiring agrees with them all and with the call that it names. A sheet without mistakes has none. | contradiction.stet |
 | A contradiction blames just the cords involved. For a call, those are all the cords that carried it, and marks that shut its gap: at most one for a gap of one leg, or six for two. For a row or a column, it's one mark against each of that socket's cells. | contradiction.stet |
 | A contradiction is always found for a call that reaches the wrong person or is blocked in a gap of one or two legs, for a row or a column with no cell left, and for a whole wiring that doesn't fit the calls. | contradiction.stet |
+
+Of the marks and the logbook, as one tab holds them in memory. **That the browser then keeps them
+isn't proved,** and "Where the proofs stop" says when it doesn't.
+
+| Rule | Where, in site/src |
+|-|-|
 | A notebook's marks read back as they were kept, and keeping them changes no other notebook's. | progress.stet, play.stet |
-| Saving a move, an undo or a redo writes just the cells that it changed. Marks that another tab has saved meanwhile stay, unless a new tick unplugs them. | play.stet |
+| Saving a move, an undo or a redo writes just the cells that it changed. Any other marks that it finds in the save stay, unless a new tick unplugs them. | play.stet |
 | A notebook becomes solved exactly when a sheet that's kept for it is the answer, with the count that it had then. From then on its record never changes. | progress.stet |
-| Counting a hint adds one to an unsolved notebook's count, if it has a count, and nothing else changes a count. A notebook that has had a hint, or may have, never becomes unaided. | progress.stet |
+| Counting a hint adds one to an unsolved notebook's count, if it has a count, and nothing else changes a count. A notebook with a counted hint, or with "hints not recorded", never becomes unaided. | progress.stet |
 | Marks from before the logbook have no count, and are solved just if they're the answer. Checking them changes no record. | progress.stet |
 | A move or a hint changes no other notebook's record, and noting that one was opened changes none. | progress.stet, play.stet |
 | Giving up an unsolved notebook rubs out its marks, and leaves a solved one as it is. It changes no other notebook's marks, hides no other, and changes no record, not even its own. | progress.stet |
-| A notebook that's given up isn't listed as begun. It stays given up until a mark is kept or a hint is counted for it, and no longer. | progress.stet, listing.stet |
+| A notebook that's given up isn't listed as begun. Its next mark or hint ends that, and nothing else does. | progress.stet, listing.stet |
 | A shift's lists are in number order, and have each begun or solved notebook with its own record, and no others. Only an earlier game that awaits its check may be left out. | listing.stet |
 | The notebook that's offered next is unsolved, and all that it skips are solved. Once earlier games are checked, there's none only if the rest of the shift is solved. | listing.stet |
-| No move, undo or redo changes which notebook is open. Opening one starts from its own saved marks, with nothing to undo, and so does taking in another tab's marks, or learning that it's been given up. | play.stet |
+| No move, undo or redo changes which notebook is open. A notebook opens with its own saved marks and nothing to undo. It's reset in the same way when a tab takes in another's marks, or learns that it's been given up. | play.stet |
 
 A puzzle has one `Wiring`, which has no method that changes it, so it's the same for every call.
 
-The compiler also holds every handler, including any that's added later, to the claims in app.stet.
-Once the page has loaded, only the picker, the logbook and the buttons of a solved game open a
-notebook, so a move or a hint can't. Marks are kept only under the notebook that they were made in.
-A hint is counted before it's worded, and only asking for one counts. A notebook is given up only
-after the player has said yes to a question. And only `game.save`, `game.open`, `game.count_hint`,
-`game.check`, `game.give_up` and the bell's switch write to the browser's storage.
+These are proved in app.stet of every control, including any that's added later:
+
+- Once the page has loaded, only the picker, the logbook and the buttons of a solved game open a
+  notebook, so a move or a hint can't.
+- Marks are kept only under the notebook that they were made in.
+- Only asking for a hint adds to a count, and no hint is worded until `game.count_hint` has been
+  called. That this call adds just one, to the open notebook's count, is only tested.
+- A notebook is given up only after the player has said yes to a question. That the question names
+  that notebook is only tested.
+- Only `game.save`, `game.open`, `game.count_hint`, `game.check`, `game.give_up` and the bell's
+  switch write to the browser's storage.
 
 ### Where the proofs stop
 
@@ -140,13 +154,14 @@ after the player has said yes to a question. And only `game.save`, `game.open`, 
 - The blamed marks all bear on the contradiction, but needn't be the fewest that would show it. The
   page shows one contradiction at a time.
 - The proofs about saving end at the `Progress` value. Its JSON, the browser's storage, and the lines
-  of game.stet that hand it over are only tested. If two tabs save within a few milliseconds of each
-  other, one of the two moves or hints may be lost.
-- The claims about records suppose that the setter finishes. That a hint is counted just once, and
-  for the open notebook, is only tested. So are the logbook's totals and counts of cords, and that
-  "Play No." goes upward and round from 9999 to 1.
-- That the question names the notebook that's then given up is only tested. So is that each tab
-  learns of it.
+  of game.stet that hand it over are only tested. A save can be lost in a crash, when storage is or
+  has been full, or when two tabs save at nearly the same moment, and a tab that's checking earlier
+  games saves by itself. Marks can then vanish, a notebook that was given up can come back, and one
+  that had a hint can be logged as unaided. REVIEWS.md has the cases.
+- That a tab learns of another's moves, hints and giving up is only tested.
+- The claims about records suppose that the setter finishes.
+- The logbook's totals and counts of cords are only tested. So is that "Play No." goes upward and
+  round from 9999 to 1.
 - No claim says which sheet Undo or Redo brings back, or which notebook a shift reopens.
 - No claim says what a view draws, or which rule a control calls.
 
