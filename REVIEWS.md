@@ -75,3 +75,49 @@ README.md names each of these, and the owner has accepted some before.
 - Plugging cords into each leg of a four-leg call at seven sizes, by mouse and by touch, and the room
   left for the grids at 17 sizes.
 - Links with a capital, a sign, leading zeros, a huge number, a missing part or an extra one.
+
+## 2027-01-09, a second look, of 4e1b4ac
+
+No new bug was found. The code hasn't changed since the review above, so its two bugs are still open.
+Everything was tried on the release build, in Chromium.
+
+### Gaps that could hurt a player, for the owner to decide
+
+- **In a short, narrow window, hints and contradictions are worded out of sight.** At 1093×525 (about
+  what a 1366×768 laptop shows at 125%), 844×390 and 375×553, the message is under all the calls.
+  In Day 1, ticking red 6→3 put "Crossed wires!" 430 to 1,150 px below the window. After an undo, H
+  counted a hint, which ends "unaided" for good, and its words were just as far away. README.md says
+  only that a smaller window may scroll.
+- **A tab of the last release gives hints that aren't counted, too.** The review above found this for
+  a tab from before the logbook. With Day 1 open in d31a1c2, just before "Give up", and a move saved by
+  this version, a hint in the old tab drew "couldn't be saved". This version then logged "solved
+  unaided". The old tab also kept its marks when the notebook was given up.
+- **A rollback stops this version's open tabs from saving.** After one move in a newly loaded d31a1c2,
+  Day 1 was finished in a tab of this version. It showed "couldn't be saved", but also "Logged as
+  solved unaided", and 17 of the 18 ticks were gone after a reload. README.md says this only of the
+  older version's tabs. A given-up notebook that had a hint was also listed again, as README.md
+  warns, and stayed listed once this version was back.
+- **If the browser blocks storage,** the page plays, and says that it couldn't save. But it too ends
+  with "Logged as solved unaided", and is blank after a reload.
+- **A notebook that's given up keeps its hints,** though TICKET.md says that it "starts afresh". It
+  can then never be unaided. README.md and the question both say so.
+- **Holding T or X flips the mark at each repeat.** With red 1→1 ticked, holding T on red 1→2 unplugged
+  it and could leave both cells blank. Each flip is a step of Undo.
+
+### Tried, with nothing found
+
+- 14,400 random clicks, right clicks, drags, hints, undos and redos, in 195 visits to notebooks at four
+  window sizes. After each, the page was compared with a separate model: the lit path from both ends,
+  the glowing sockets, every drawn and dotted cord, the calls' tags, the cells, Undo and Redo, and
+  whether a contradiction or a win was due. So were the numbers that each cord can take, in 260
+  explanations of two missing cords.
+- The widest call in Night 1 to 1199, at 16 widths from 320 to 1280. (At 280 it spills from its row.)
+  A four-leg call in a high-contrast theme, and a browser font of 24 px.
+- Two fingers on the drawing, turning the phone with a cord in hand, and scrolling from a cell.
+- Double clicks on "Explain" and the last "Write it in". Double taps on "To the switchboard", which
+  lies over Hint and "Clear the grids" on a phone. (A second tap 0.6 s later does press them.)
+- The game's keys behind "How to play", from a notice too, and after Undo has disabled itself.
+- A frozen tab that wakes after its notebook was given up, going back to a page that missed a hint,
+  clearing the site's data during a game, and storage that fills and then has room, with one tab.
+- Odd text in the logbook's number box, and links with a fragment, a repeated part or a bad escape.
+- A move takes under 50 ms with 3,000 solved notebooks, and at most 250 ms with all 29,997.
