@@ -49,7 +49,13 @@ class Browser:
     def open_afresh(self, origin, forced_colors="none"):
         """Opens the page in a new tab that has no saved marks, and no animations."""
         self.context = self.ask("Target.createBrowserContext")
-        target = self.ask("Target.createTarget", url="about:blank", **self.context)
+        self.open_tab(forced_colors)
+        self.visit(origin)
+
+    def open_tab(self, forced_colors="none"):
+        """Opens a blank tab beside the last, and turns to it. Set `session` to turn back."""
+        self.session = {}
+        target = self.ask("Target.createTarget", url="about:blank", newWindow=True, **self.context)
         self.session = self.ask("Target.attachToTarget", flatten=True, **target)
         window = {"width": 1280, "height": 800, "deviceScaleFactor": 1, "mobile": False}
         self.ask("Emulation.setDeviceMetricsOverride", **window)
@@ -59,11 +65,17 @@ class Browser:
             {"name": "forced-colors", "value": forced_colors},
         ]
         self.ask("Emulation.setEmulatedMedia", features=media)
-        self.visit(origin)
+        return self.session
 
     def visit(self, address):
+        self.set_out_for(address)
+        self.wait_for_page()
+
+    def set_out_for(self, address):
         self.evaluate("document.body.replaceChildren()")
         self.ask("Page.navigate", url=address)
+
+    def wait_for_page(self):
         for _ in range(600):
             if self.evaluate(f"document.readyState == 'complete' && !!{element('.cell')}"):
                 return
