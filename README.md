@@ -60,6 +60,7 @@ These must always hold:
 - Giving up one notebook never changes another's marks or record.
 - A notebook that's been given up stays off the list, through reloads and in every tab, until it's
   played again. Merely opening it doesn't bring it back.
+- A tab that the player isn't touching never loses or undoes anything that they do in another.
 
 ## Limits
 
@@ -71,7 +72,7 @@ These must always hold:
 - **Earlier games are checked once.** Telling whether a full sheet from before the logbook is the
   answer takes a millisecond or two, so the page does that in the background: about 7 seconds for
   3,000. Meanwhile the logbook opens as usual and says how many it has yet to list, and "Play No."
-  waits if it would have to pass one.
+  waits if it would have to pass one. What it finds is kept under "checks", apart from the save.
 - **Older versions don't know all that's saved.** A tab that has one open says that it can't save
   once this version has, until it's reloaded. Rolling the site back to before "Give up" lists a
   given-up notebook again, without its marks, if it had hints or "hints not recorded". Rolling back
@@ -125,7 +126,7 @@ isn't proved,** and "Where the proofs stop" says when it doesn't.
 | Saving a move, an undo or a redo writes just the cells that it changed. Any other marks that it finds in the save stay, unless a new tick unplugs them. | play.stet |
 | A notebook becomes solved exactly when a sheet that's kept for it is the answer, with the count that it had then. From then on its record never changes. | progress.stet |
 | Counting a hint adds one to an unsolved notebook's count, if it has a count, and nothing else changes a count. A notebook with a counted hint, or with "hints not recorded", never becomes unaided. | progress.stet |
-| Marks from before the logbook have no count, and are solved just if they're the answer. Checking them changes no record. | progress.stet |
+| Marks from before the logbook have no count, and are solved just if they're the answer. A check finds which, and is listed with "hints not recorded". It changes no marks and no other record. | progress.stet |
 | A move or a hint changes no other notebook's record, and noting that one was opened changes none. | progress.stet, play.stet |
 | Giving up an unsolved notebook rubs out its marks, and leaves a solved one as it is. It changes no other notebook's marks, hides no other, and changes no record, not even its own. | progress.stet |
 | A notebook that's given up isn't listed as begun. Its next mark or hint ends that, and nothing else does. | progress.stet, listing.stet |
@@ -144,8 +145,9 @@ These are proved in app.stet of every control, including any that's added later:
   called. That this call adds just one, to the open notebook's count, is only tested.
 - A notebook is given up only after the player has said yes to a question. That the question names
   that notebook is only tested.
-- Only `game.save`, `game.open`, `game.count_hint`, `game.check`, `game.give_up` and the bell's
-  switch write to the browser's storage.
+- Only `game.save`, `game.open`, `game.count_hint` and `game.give_up` call `saving.change`, which
+  writes the save. Besides that, only the check of earlier games and the bell's switch write to the
+  browser's storage. That those two use other keys is only tested.
 
 ### Where the proofs stop
 

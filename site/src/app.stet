@@ -15,6 +15,7 @@ import ./notebook { Notebook }
 import ./picker { Picker }
 import ./play { Play }
 import ./progress { Progress }
+import ./saving
 import ./status { Status }
 import ./tools { Tools }
 import ./wiring { Panel }
@@ -26,14 +27,10 @@ claim never uses Play.resume except [game.playing, Picker, status.Solved, logboo
 // Marks are only ever saved under the notebook that they were made in.
 claim never uses Progress.keep except [Play.keep_in]
 
-claim never uses Storage.set except [
-  game.save,
-  game.open,
-  game.count_hint,
-  game.check,
-  game.give_up,
-  BellSwitch,
-]
+// The save is written only for a move, a hint, or opening or giving up a notebook. `game.check`
+// runs by itself, so it writes elsewhere.
+claim never uses Storage.set except [saving.change, game.check, BellSwitch]
+claim never uses saving.change except [game.save, game.open, game.count_hint, game.give_up]
 
 // No hint is shown without being counted, and only asking for one adds to a count.
 claim before advice_for(_, _, _) { game.count_hint called }

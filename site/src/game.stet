@@ -4,18 +4,19 @@ import storage
 import widgets/toasts
 import ./address { address_of, is_link_broken, linked_edition }
 import ./bell
+import ./checks { Checks }
 import ./contradiction { contradictions }
 import ./hints
 import ./play { Play }
-import ./progress { Progress }
+import ./saving
 import ./setter { Edition, Shift, set_puzzle }
 import ./sheet { Mark, Sheet, Sign }
 import ./trace { trace }
 import ./wiring { Call, Cord }
 import ./wording { unplugged_sentence }
 
-live saved = storage.slot("progress", Progress(), on.outside_change: take_other_tabs_marks())
-pub live logged = @saved.value
+live checks = storage.slot("checks", Checks(), shows_notice: false)
+pub live logged = saving.progress.with_checks(@checks.value)
 
 var playing = first_notebook()
 pub live edition = @playing.edition
@@ -23,7 +24,7 @@ pub live puzzle = set_puzzle(@edition)
 pub live sheet = @playing.sheet
 pub live can_undo = @playing.can_undo()
 pub live can_redo = @playing.can_redo()
-pub live record = @logged.record(@edition)
+pub live record = saving.progress.record(@edition)
 
 // What a plain click on a grid writes.
 pub var pen = Sign.tick
@@ -72,7 +73,7 @@ pub fn next_open_call() -> Size? {
 pub fn select_next_open() { select(next_open_call() else return) }
 
 fn first_notebook() -> Play {
-  Play.resume(linked_edition() else @saved.value.last_open(), @saved.value)
+  Play.resume(linked_edition() else saving.progress.last_open(), saving.progress)
 }
 
 // Opening another notebook mends the address, which takes this notice away.
@@ -86,12 +87,12 @@ task report_broken_link {
 pub fn open(next: Edition) {
   left = copy @edition
   if next == left { return }
-  @playing = Play.resume(next, @saved.value)
+  @playing = Play.resume(next, saving.progress)
   @selected = first_open_call(@puzzle.calls, @sheet)
   hints.close()
 
   // The notebook that's being left hasn't been noted yet if a link opened it.
-  @saved.change(progress => {
+  saving.change(progress => {
     progress.note_open(left)
     progress.note_open(next)
   })
@@ -100,7 +101,7 @@ pub fn open(next: Edition) {
 }
 
 pub fn open_shift(shift: Shift) {
-  if shift != @edition.shift { open(@saved.value.last_open_in(shift)) }
+  if shift != @edition.shift { open(saving.progress.last_open_in(shift)) }
 }
 
 pub fn choose_pen(sign: Sign) { @pen = sign }
@@ -143,12 +144,12 @@ pub fn redo() {
 
 pub fn count_hint() {
   current = copy @edition
-  @saved.change(progress => progress.count_hint(current))
+  saving.change(progress => progress.count_hint(current))
   take_other_tabs_marks()
 }
 
 pub fn give_up(unwanted: Edition) {
-  @saved.change(progress => progress.give_up(unwanted))
+  saving.change(progress => progress.give_up(unwanted))
   take_other_tabs_marks()
 }
 
@@ -173,16 +174,16 @@ action check_earlier_games() {
 }
 
 fn check(editions: [Edition]) {
-  @saved.change(progress => for each in editions { progress.check(each) })
-  take_other_tabs_marks()
+  progress = saving.progress
+  @checks.change(found => for each in editions { progress.check(each, edit found) })
 }
 
 fn save() {
   current = @playing
-  @saved.change(progress => current.keep_in(edit progress))
+  saving.change(progress => current.keep_in(edit progress))
   take_other_tabs_marks()
 }
 
-fn take_other_tabs_marks() {
-  if @playing.catch_up(@saved.value) { hints.close() }
+pub fn take_other_tabs_marks() {
+  if @playing.catch_up(saving.progress) { hints.close() }
 }

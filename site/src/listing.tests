@@ -1,4 +1,5 @@
 import json
+import ./checks { Checks }
 import ./play { Play }
 import ./samples { answer, cross, day, earlier_progress, solved_save, tick }
 
@@ -31,7 +32,9 @@ test "a full sheet from before the logbook is listed once it's been checked" {
   ])
   expect progress.awaiting_check(9) == [day(1), day(2)] and listing(progress, :day).unchecked == 2
   expect progress.awaiting_check(1) == [day(1)] and next_unsolved(progress, day(9999)) is none
-  for edition in progress.awaiting_check(9) { progress.check(edition) }
+  var checks = Checks()
+  for edition in progress.awaiting_check(9) { progress.check(edition, edit checks) }
+  progress = progress.with_checks(checks)
   expect next_unsolved(progress, day(9999)) == day(2)
   expect listing(progress, :day) == Listing {
     begun: [
@@ -42,13 +45,26 @@ test "a full sheet from before the logbook is listed once it's been checked" {
   }
 }
 
+test "a full sheet is checked again if an older version has changed it" {
+  var checks = Checks()
+  for (sheet, is_solved) in [(day(2), false), (day(1), true), (day(3), false)] {
+    progress = earlier_progress([(day(1), answer(sheet))])
+    expect progress.with_checks(checks).awaits_check(day(1))
+    progress.check(day(1), edit checks)
+    expect listing(progress.with_checks(checks), :day).unchecked == 0
+    expect progress.with_checks(checks).record(day(1)) == Record { hints: none, is_solved }
+  }
+}
+
 test "a notebook that's given up isn't listed until it gets a mark or a hint" {
   var progress = earlier_progress([(day(1), Sheet.of([tick(:red, 1, 1)]))])
+  var checks = Checks()
   progress.count_hint(day(2))
   for edition in [day(1), day(2)] {
     progress.give_up(edition)
     progress.note_open(edition)
-    progress.check(edition)
+    progress.check(edition, edit checks)
+    progress = progress.with_checks(checks)
     progress.keep(edition, Sheet.blank())
   }
 
@@ -122,6 +138,7 @@ test "two tabs that may miss each other's saves keep the logbook that a plain mo
   set_time_limit(2m)
   answers = [answer(day(1)).marks(), answer(day(2)).marks()]
   var progress = earlier_progress([(day(1), sheet_of(earlier, 1))])
+  var checks = Checks()
   var tabs = [Play.resume(day(1), progress), Play.resume(day(1), progress)]
   var stories = [
     Story {
@@ -147,7 +164,7 @@ test "two tabs that may miss each other's saves keep the logbook that a plain mo
       }
       :hear_other_tab => _ = tab.catch_up(progress)
       :open(is_other) => tab = Play.resume(day(if is_other { 2 } else { 1 }), progress)
-      :check => progress.check(edition)
+      :check => progress.check(edition, edit checks)
       :give_up => {
         progress.give_up(edition)
         stories[at].is_given_up = stories[at].hints_when_solved is none
@@ -166,7 +183,8 @@ test "two tabs that may miss each other's saves keep the logbook that a plain mo
   }
 
   progress = json.decode<Progress>(json.encode(progress))
-  progress.check(day(1))
+  progress.check(day(1), edit checks)
+  progress = progress.with_checks(checks)
   lines = [0, 1].filter_map(at => stories[at].line(at + 1, progress.sheet(day(at + 1))))
   expect lines_of(listing(progress, :day)) == lines.sorted_by(line => line.contains("solved"))
   expect listing(progress, :day).unaided_count() == lines.count(line => line.ends_with("solved, 0"))

@@ -1,6 +1,7 @@
 // What's kept in the browser between visits: each notebook's marks and record, and where the
 // player left off.
 import json { Json }
+import ./checks { Checks }
 import ./record { Record }
 import ./setter { Edition, Shift, last_number, set_puzzle }
 import ./sheet { Mark, Sheet, Sign }
@@ -149,7 +150,7 @@ pub fn Progress.give_up(edit self, edition: Edition) {
 }
 
 // The record of a full sheet from before the logbook is slow to work out, since that takes its
-// puzzle. So whatever goes through a whole shift waits for `check` to write it down.
+// puzzle. So whatever goes through a whole shift waits for `with_checks` to fill it in.
 pub fn Progress.awaits_check(self, edition: Edition) -> Bool { @awaits_check_at(key_for(edition)) }
 
 pub fn Progress.is_any_awaiting_check(self) -> Bool {
@@ -175,10 +176,51 @@ pub fn Progress.awaiting_check(self, at_most: Size) -> List<Edition> {
   found
 }
 
-pub fn Progress.check(edit self, edition: Edition) {
-  claim not @awaits_check(edition)
+fn Progress.verdict_at(self, key: Str, checks: Checks) -> Bool? {
+  if not @awaits_check_at(key) { return none }
+  checks.verdict(key, try @sheets.get(key))
+}
 
-  @records[key_for(edition)] = @record(edition)
+pub fn Progress.check(self, edition: Edition, edit checks: Checks) {
+  claim if @awaits_check(edition) {
+    @verdict_at(key_for(edition), checks) == @record(edition).is_solved
+  }
+
+  claim every other: Edition {
+    key = key_for(other)
+    other == edition or @verdict_at(key, checks) == @verdict_at(key, old checks)
+  }
+
+  letters = @sheets.get(key_for(edition)) else return
+  checks.note(key_for(edition), letters, @record(edition).is_solved)
+}
+
+// The result is for listing, and is never saved.
+pub fn Progress.with_checks(self, checks: Checks) -> Progress {
+  claim identical(result, Progress { ..self, records: result.records })
+  claim every edition: Edition {
+    if @verdict_at(key_for(edition), checks) is some(is_solved) {
+      not result.awaits_check(edition)
+        and result.record(edition) == Record { hints: none, is_solved }
+    } else {
+      has_same_record(self, result, edition)
+    }
+  }
+
+  var records = copy @records
+  for key, _ in @sheets {
+    invariant every it: Text {
+      records.get(it) == match @verdict_at(it, checks) {
+        some(is_solved) if not _rest.has(it) => some(Record { hints: none, is_solved })
+        else => @records.get(it)
+      }
+    }
+
+    is_solved = @verdict_at(key, checks) else continue
+    records[key] = Record { hints: none, is_solved }
+  }
+
+  Progress { ..self, records }
 }
 
 // Setting a puzzle takes a millisecond or two, so that's only done for a full sheet.

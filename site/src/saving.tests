@@ -42,15 +42,15 @@ fn save_of(notebooks: [Kept]) -> Text {
     }
   }
 
-  var progress = earlier_progress(earlier)
+  var save = earlier_progress(earlier)
   for index, kept in notebooks {
     edition = day(index + 1)
-    if kept is :hinted | :given_up { progress.count_hint(edition) }
-    if kept == :solved { progress.keep(edition, answer(edition)) }
-    if kept == :given_up { progress.give_up(edition) }
+    if kept is :hinted | :given_up { save.count_hint(edition) }
+    if kept == :solved { save.keep(edition, answer(edition)) }
+    if kept == :given_up { save.give_up(edition) }
   }
 
-  json.encode(progress)
+  json.encode(save)
 }
 
 // A browser has no lock on its storage, so any write at all could land on another tab's.
