@@ -1,6 +1,8 @@
 import json
-import test_tabs { BrowserTab, open_blank_tab, wait }
-import ./playing { cell, open_with_save, read_logbook, ticks }
+import test_tabs { BrowserTab, open_blank_tab, open_tab, wait }
+import ./playing {
+  cell, click_cells, first_answer, give_up_notebook, open_with_save, read_logbook, seal, ticks,
+}
 import ./samples { answer, day, earlier_progress, earlier_save, tick }
 import ./setter { Edition }
 import ./sheet { Sheet }
@@ -65,4 +67,35 @@ test "a tab that nobody touches never writes the save, whatever it finds or hear
     idle.show()
     expect idle.stored(:local, "progress") == saved
   }
+}
+
+test "once there's room, a tab saves the moves that it couldn't, and keeps another tab's" {
+  set_time_limit(2m)
+  (tab, other) = (open_tab("/?shift=day&notebook=1"), open_tab("/?shift=night&notebook=7"))
+  early: List<Text> = ["red-1-3", "red-2-1", "red-3-2"]
+  tab.set_storage_full(true)
+  click_cells(tab, early)
+  tab.click("Dismiss")
+  tab.set_storage_full(false)
+  other.click(cell("red-1-1"))
+  click_cells(tab, first_answer.filter(it => not early.has(it)))
+  for each_tab in [tab, other] { each_tab.reload() }
+  expect ticks(tab).size == 18 and seal(tab) == "Solved unaided" and ticks(other) == ["red-1-1"]
+}
+
+test "once there's room, a tab saves the hint and the giving up that it couldn't" {
+  set_time_limit(2m)
+  tab = open_tab("/?shift=day&notebook=2")
+  tab.click(cell("red-1-1"))
+  tab.visit("/?shift=day&notebook=1")
+  other = open_tab("/?shift=night&notebook=7")
+  tab.set_storage_full(true)
+  for label in ["Hint", "Dismiss", "Logbook"] { tab.click(label) }
+  give_up_notebook(tab, "Day 2")
+  tab.click("Close the logbook")
+  tab.set_storage_full(false)
+  other.click(cell("red-1-1"))
+  tab.click(cell("red-6-4"))
+  for each_tab in [tab, other] { each_tab.reload() }
+  expect read_logbook(tab)[1..] == ["No. 1, 1 of 18 cords, 1 hint"] and ticks(other) == ["red-1-1"]
 }
