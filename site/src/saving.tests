@@ -3,8 +3,9 @@ import test_tabs { BrowserTab, open_blank_tab, open_tab, wait }
 import ./playing {
   cell, click_cells, first_answer, give_up_notebook, open_with_save, read_logbook, seal, ticks,
 }
+import ./record { Record }
 import ./samples { answer, day, earlier_progress, earlier_save, tick }
-import ./setter { Edition }
+import ./setter { Edition, Shift }
 import ./sheet { Sheet }
 
 with test_tabs
@@ -98,4 +99,48 @@ test "once there's room, a tab saves the hint and the giving up that it couldn't
   tab.click(cell("red-6-4"))
   for each_tab in [tab, other] { each_tab.reload() }
   expect read_logbook(tab)[1..] == ["No. 1, 1 of 18 cords, 1 hint"] and ticks(other) == ["red-1-1"]
+}
+
+type Step = tick(Bool) | cross | hint | undo | turn_page | fill_storage | make_room
+type Turns = List<(Bool, Step)> where it.size <= 12
+
+fn take_step(tab: BrowserTab, step: Step) {
+  match step {
+    :tick(is_first) => tab.click(cell(if is_first { "green-6-5" } else { "green-6-6" }))
+    :cross => tab.right_click(cell("green-6-6"))
+    :hint => for label in ["Hint", "Close the hint"] { tab.click(label) }
+    :undo => tab.press_in("Logbook", "ctrl+z")
+    :turn_page =>
+      tab.click(if tab.is_visible("No. 1") { "Next notebook" } else { "Previous notebook" })
+    :fill_storage => tab.set_storage_full(true)
+    :make_room => tab.set_storage_full(false)
+  }
+}
+
+fn stored_in(tab: BrowserTab) -> Progress {
+  json.try_decode<Progress>(tab.stored(:local, "progress") else "\{}") else panic("a bad save")
+}
+
+// Plays two shifts in two tabs, and ends with a move in each once there's room.
+fn saved_after(turns: [(Bool, Step)], browser: Str) -> List<(Sheet, Record)> {
+  tabs = ["day", "night"].map(shift => open_tab("/?shift={shift}&notebook=1", browser: browser))
+  tabs[0].click("Turn the bell off")
+  for (is_first, step) in turns {
+    take_step(tabs[if is_first { 0 } else { 1 }], step)
+  }
+
+  tabs[0].set_storage_full(false)
+  for tab in tabs { tab.right_click(cell("red-1-1")) }
+  saved = stored_in(tabs[0])
+  editions =
+    Shift.all.flat_map(shift => [Edition { shift, number: 1 }, Edition { shift, number: 2 }])
+  editions.map(it => (saved.sheet(it), saved.record(it)))
+}
+
+test "whenever storage was full, the same is saved in the end as if it never had been" (
+  turns: Turns,
+) {
+  set_time_limit(5m)
+  expect saved_after(turns, "cramped")
+    == saved_after(turns.filter(turn => turn.1 != :fill_storage), "roomy")
 }
