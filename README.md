@@ -48,6 +48,12 @@ and then the solved ones, and opens any notebook by its number.
   question says so. Otherwise a player could read the hints, give up, and solve it "unaided".
 - **The winning message** gives the record, and offers the shift's next unsolved notebook, going
   round from 9999 to 1.
+- **A tab that can't save** goes on playing. Once there's room, its next move, hint, giving up or
+  change of notebook saves all that it couldn't, and keeps what other tabs have saved meanwhile.
+- **Where both changed the same notebook, the other tab's work goes on top of the unsaved work,**
+  since it came later. So its mark wins in a cell or a socket that both used, and its giving up rubs
+  out the unsaved marks. If it solved the notebook, that stays as it was saved. Otherwise the hints
+  of both count, and an unsaved win is kept.
 
 These must always hold:
 
@@ -67,7 +73,8 @@ These must always hold:
 - **A crash can lose work.** A browser that's killed can lose its last minute of moves, hint counts
   and records. Of two moves or hints in two tabs at the same instant, only one may be kept.
 - **Trouble with saving is quiet.** If storage is full, the page says so once, and doesn't warn again
-  on leaving. If a save can't be read, every notebook opens blank and the logbook is empty, without
+  on leaving, which loses what wasn't saved. Other tabs can't know of that work either, so a
+  notebook that's solved in one of them meanwhile is logged without its unsaved hints. If a save can't be read, every notebook opens blank and the logbook is empty, without
   a word, though the text is kept under "progress.unread".
 - **Earlier games are checked once.** Telling whether a full sheet from before the logbook is the
   answer takes a millisecond or two, so the page does that in the background: about 7 seconds for

@@ -97,6 +97,7 @@ pub fn open(next: Edition) {
     progress.note_open(next)
   })
 
+  take_other_tabs_marks()
   router.replace(address_of(next))
 }
 

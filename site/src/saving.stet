@@ -1,11 +1,51 @@
-// Keeps the player's work in the browser.
+// Keeps the player's work in the browser, and holds on to it while that can't be done.
+import json
 import storage
 import ./game
 import ./progress { Progress }
 
-live slot = storage.slot("progress", Progress(), on.outside_change: game.take_other_tabs_marks())
-pub live progress = @slot.value
+const slot_key = "progress"
+
+live slot = storage.slot(slot_key, Progress(), on.outside_change: game.take_other_tabs_marks())
+
+// Once a save has failed, the slot neither takes another tab's value nor changes it. So until one
+// succeeds, this stands in. `held` is what's `saved`, as `text`, with all that has yet to be.
+data Backlog { text: Text?, saved: Progress, held: Progress }
+var backlog: Backlog? = none
+live other_tabs = storage.watch(slot_key, on.outside_change: hear_other_tabs())
+
+pub live progress = @backlog?.held else @slot.value
 
 // A browser has no lock on its storage, so this is only for what the player has just done. A tab
 // that saved by itself could write over a move that's being made in another.
-pub fn change(make_change: pure fn(edit Progress)) { @slot.change(make_change) }
+pub fn change(make_change: pure fn(edit Progress)) {
+  update_backlog()
+  if edit @backlog is some(backlog) { make_change(edit backlog.held) }
+  if @backlog is none { @slot.change(make_change) } else { @slot.set(@progress) }
+
+  if not @slot.has_failed {
+    @backlog = none
+  } else if @backlog is none {
+    text = Storage.get(:local, slot_key)
+    @backlog = Backlog { text, saved: decoded(text) else Progress(), held: @slot.value }
+  }
+}
+
+fn hear_other_tabs() {
+  if @backlog is none { return }
+  update_backlog()
+  game.take_other_tabs_marks()
+}
+
+fn update_backlog() {
+  earlier = @backlog else return
+  text = Storage.get(:local, slot_key)
+  if text == earlier.text { return }
+  @backlog = match decoded(text) {
+    some(saved) => Backlog { text, saved, held: saved.with_unsaved(earlier.saved, earlier.held) }
+    // The save has gone, perhaps to make room, so all that this tab has is unsaved.
+    none => Backlog { text, saved: Progress(), held: earlier.held }
+  }
+}
+
+fn decoded(text: Text?) -> Progress? { json.try_decode<Progress>(try text) }

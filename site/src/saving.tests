@@ -4,8 +4,8 @@ import ./playing {
   cell, click_cells, first_answer, give_up_notebook, open_with_save, read_logbook, seal, ticks,
 }
 import ./record { Record }
-import ./samples { answer, day, earlier_progress, earlier_save, tick }
-import ./setter { Edition, Shift }
+import ./samples { answer, cross, day, earlier_progress, earlier_save, tick }
+import ./setter { Edition, Number }
 import ./sheet { Sheet }
 
 with test_tabs
@@ -101,46 +101,101 @@ test "once there's room, a tab saves the hint and the giving up that it couldn't
   expect read_logbook(tab)[1..] == ["No. 1, 1 of 18 cords, 1 hint"] and ticks(other) == ["red-1-1"]
 }
 
-type Step = tick(Bool) | cross | hint | undo | turn_page | fill_storage | make_room
-type Turns = List<(Bool, Step)> where it.size <= 12
-
-fn take_step(tab: BrowserTab, step: Step) {
-  match step {
-    :tick(is_first) => tab.click(cell(if is_first { "green-6-5" } else { "green-6-6" }))
-    :cross => tab.right_click(cell("green-6-6"))
-    :hint => for label in ["Hint", "Close the hint"] { tab.click(label) }
-    :undo => tab.press_in("Logbook", "ctrl+z")
-    :turn_page =>
-      tab.click(if tab.is_visible("No. 1") { "Next notebook" } else { "Previous notebook" })
-    :fill_storage => tab.set_storage_full(true)
-    :make_room => tab.set_storage_full(false)
-  }
-}
+type Step = cross(Bool) | hint | turn_page | fill_storage | make_room | other_tab_moves
+type Steps = List<Step> where it.size <= 10
 
 fn stored_in(tab: BrowserTab) -> Progress {
   json.try_decode<Progress>(tab.stored(:local, "progress") else "\{}") else panic("a bad save")
 }
 
-// Plays two shifts in two tabs, and ends with a move in each once there's room.
-fn saved_after(turns: [(Bool, Step)], browser: Str) -> List<(Sheet, Record)> {
-  tabs = ["day", "night"].map(shift => open_tab("/?shift={shift}&notebook=1", browser: browser))
-  tabs[0].click("Turn the bell off")
-  for (is_first, step) in turns {
-    take_step(tabs[if is_first { 0 } else { 1 }], step)
-  }
-
-  tabs[0].set_storage_full(false)
-  for tab in tabs { tab.right_click(cell("red-1-1")) }
-  saved = stored_in(tabs[0])
-  editions =
-    Shift.all.flat_map(shift => [Edition { shift, number: 1 }, Edition { shift, number: 2 }])
-  editions.map(it => (saved.sheet(it), saved.record(it)))
+// Saves what a tab would that has the night shift open, and asks for a hint there.
+fn save_in_other_tab(tab: BrowserTab, number: Number) {
+  var saved = stored_in(tab)
+  saved.count_hint(Edition { shift: :night, number })
+  tab.store(:local, "progress", json.encode(saved))
 }
 
 test "whenever storage was full, the same is saved in the end as if it never had been" (
-  turns: Turns,
+  steps: Steps,
 ) {
   set_time_limit(5m)
-  expect saved_after(turns, "cramped")
-    == saved_after(turns.filter(turn => turn.1 != :fill_storage), "roomy")
+  tab = open_tab("/")
+  var at = 0, is_full = false, others = 0
+  var hints = [0, 0], crossed = [[false; 2]; 2]
+  for step in steps + [:make_room, :cross(true)] {
+    match step {
+      :cross(is_first) => {
+        row = if is_first { 0 } else { 1 }
+        tab.right_click(cell("green-{row + 1}-1"))
+        crossed[at][row] = not crossed[at][row]
+      }
+      :hint => {
+        for label in ["Hint", "Close the hint"] { tab.click(label) }
+        hints[at] += 1
+      }
+      :turn_page => {
+        tab.click(if at == 0 { "Next notebook" } else { "Previous notebook" })
+        at = 1 - at
+      }
+      :fill_storage | :make_room => {
+        is_full = step == :fill_storage
+        tab.set_storage_full(is_full)
+      }
+      :other_tab_moves => if not is_full {
+        others += 1
+        save_in_other_tab(tab, others)
+      }
+    }
+  }
+
+  saved = stored_in(tab)
+  for index, rows in crossed {
+    marks = [0, 1].filter(row => rows[row]).map(row => cross(:green, row + 1, 1))
+    expect saved.sheet(day(index + 1)) == Sheet.of(marks)
+    expect saved.record(day(index + 1)) == Record { hints: hints[index] }
+  }
+
+  for number in 1..=others {
+    expect saved.record(Edition { shift: :night, number }).hints == 1
+  }
+}
+
+test "where both changed a notebook, the other tab's saved marks go on top of the unsaved ones" {
+  (tab, other) = (open_tab("/"), open_tab("/"))
+  tab.set_storage_full(true)
+  for target in [cell("green-5-5"), cell("green-6-6"), "Hint"] { tab.click(target) }
+  tab.set_storage_full(false)
+  for target in [cell("green-6-1"), "Hint"] { other.click(target) }
+  expect ticks(tab) == ["green-5-5", "green-6-1"] and ticks(other) == ["green-6-1"]
+  tab.click(cell("green-1-2"))
+  expect ticks(other) == ["green-1-2", "green-5-5", "green-6-1"]
+  expect stored_in(tab).record(day(1)) == Record { hints: 2 }
+}
+
+test "a tab that couldn't save keeps another's work even if it never heard of it" {
+  (tab, other) = (open_tab("/"), open_tab("/?shift=day&notebook=2", browser: "other"))
+  tab.set_storage_full(true)
+  tab.click(cell("green-5-5"))
+  tab.set_storage_full(false)
+  other.click(cell("green-6-6"))
+  tab.store(:local, "progress", other.stored(:local, "progress"), is_heard: false)
+  tab.click("Next notebook")
+  expect ticks(tab) == ["green-6-6"]
+  expect stored_in(tab).sheet(day(1)) == Sheet.of([tick(:green, 5, 5)])
+}
+
+test "a tab that couldn't save writes nothing until it's touched, and survives losing the save" {
+  tab = open_tab("/")
+  for target in ["Hint", cell("green-5-5")] { tab.click(target) }
+  tab.set_storage_full(true)
+  tab.click(cell("green-6-6"))
+  tab.set_storage_full(false)
+  text = each<Text?>(none, "nonsense")
+  tab.store(:local, "progress", text)
+  wait(1m)
+  expect tab.stored(:local, "progress") == text
+  tab.click(cell("green-1-1"))
+  tab.reload()
+  expect ticks(tab) == ["green-1-1", "green-5-5", "green-6-6"]
+  expect stored_in(tab).record(day(1)) == Record { hints: 1 }
 }
