@@ -1,7 +1,8 @@
 import json
 import test_tabs { BrowserTab, open_blank_tab, open_tab, wait }
 import ./playing {
-  cell, click_cells, first_answer, give_up_notebook, open_with_save, read_logbook, seal, ticks,
+  cell, click_cells, first_answer, give_up_notebook, message, open_with_save, read_logbook, seal,
+  ticks,
 }
 import ./record { Record }
 import ./samples { answer, cross, day, earlier_progress, earlier_save, tick }
@@ -198,4 +199,21 @@ test "a tab that couldn't save writes nothing until it's touched, and survives l
   tab.reload()
   expect ticks(tab) == ["green-1-1", "green-5-5", "green-6-6"]
   expect stored_in(tab).record(day(1)) == Record { hints: 1 }
+}
+
+const mapped = "The switchboard is mapped! You’ve found all eighteen cords, and no other wiring fits these 15 calls."
+
+test "a win that couldn't be saved says so, until it has been" {
+  set_time_limit(2m)
+  tab = open_tab("/")
+  tab.set_storage_full(true)
+  click_cells(tab, first_answer)
+  tab.click("Dismiss")
+  expect message(tab) == "{mapped} Solved unaided, but that couldn’t be saved on this device."
+  expect read_logbook(tab)[1..] == ["No. 1, Solved, not saved, unaided"]
+  tab.set_storage_full(false)
+  for label in ["Undo", "Redo"] { tab.click(label) }
+  expect message(tab) == "{mapped} Logged as solved unaided."
+  tab.reload()
+  expect read_logbook(tab) == ["1 solved, 1 unaided, 0 begun", "No. 1, Solved, unaided"]
 }
