@@ -1,5 +1,5 @@
 import json
-import test_tabs { BrowserTab, open_blank_tab, open_tab, wait }
+import test_tabs { BrowserTab, css, open_blank_tab, open_tab, wait }
 import ./playing {
   cell, click_cells, first_answer, give_up_notebook, message, open_with_save, read_logbook, seal,
   ticks,
@@ -8,6 +8,7 @@ import ./record { Record }
 import ./samples { answer, cross, day, earlier_progress, earlier_save, tick }
 import ./setter { Edition, Number }
 import ./sheet { Sheet }
+import ./wording { solved_phrase }
 
 with test_tabs
 
@@ -216,4 +217,39 @@ test "a win that couldn't be saved says so, until it has been" {
   expect message(tab) == "{mapped} Logged as solved unaided."
   tab.reload()
   expect read_logbook(tab) == ["1 solved, 1 unaided, 0 begun", "No. 1, Solved, unaided"]
+}
+
+type Ending = last_cord | hint | come_back | reload | fill_storage | make_room | other_tab_solves
+type Endings = List<Ending> where it.size <= 10
+
+test "the winning message says “Logged” exactly when the browser has that record" (steps: Endings) {
+  set_time_limit(5m)
+  var nearly = Progress()
+  nearly.keep(day(1), Sheet.of(answer(day(1)).marks()[1..]))
+  tab = open_apart(json.encode(nearly), "/?shift=day&notebook=1")
+  tab.click("Turn the bell off")
+  for step in steps {
+    match step {
+      :last_cord => tab.click(cell("red-1-3"))
+      :hint => tab.press_in("Logbook", "h")
+      :come_back => for label in ["Next notebook", "Previous notebook"] { tab.click(label) }
+      :reload => tab.reload()
+      :fill_storage | :make_room => tab.set_storage_full(step == :fill_storage)
+      :other_tab_solves => {
+        var saved = stored_in(tab)
+        saved.keep(day(1), answer(day(1)))
+        tab.store(:local, "progress", json.encode(saved))
+      }
+    }
+
+    record = stored_in(tab).record(day(1))
+    if tab.count(css("#cell-red-1-3[data-look=ticked]")) == 0 {
+      expect not message(tab).contains("Logged")
+    } else if record.is_solved {
+      expect message(tab) == "{mapped} Logged as solved {solved_phrase(record)}."
+    } else {
+      expect message(tab).starts_with("{mapped} Solved ")
+        and message(tab).ends_with(", but that couldn’t be saved on this device.")
+    }
+  }
 }
