@@ -47,7 +47,8 @@ and then the solved ones, and opens any notebook by its number.
 - **A notebook that's given up keeps its count of hints,** or its "hints not recorded", and the
   question says so. Otherwise a player could read the hints, give up, and solve it "unaided".
 - **The winning message** gives the record, and offers the shift's next unsolved notebook, going
-  round from 9999 to 1.
+  round from 9999 to 1. While the record isn't saved, the message says so in place of "Logged", and
+  the notebook's row says "Solved, not saved".
 - **A tab that can't save** goes on playing. Once there's room, its next move, hint, giving up or
   change of notebook saves all that it couldn't, and keeps what other tabs have saved meanwhile.
 - **Where both changed the same notebook, the other tab's work goes on top of the unsaved work,**
@@ -67,6 +68,7 @@ These must always hold:
 - A notebook that's been given up stays off the list, through reloads and in every tab, until it's
   played again. Merely opening it doesn't bring it back.
 - A tab that the player isn't touching never loses or undoes anything that they do in another.
+- The page says that a notebook is logged as solved only if that record has been saved.
 
 ## Limits
 

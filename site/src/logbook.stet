@@ -7,6 +7,7 @@ import widgets/tabs
 import ./address { parse_number }
 import ./game
 import ./listing { Entry, Listing, listing }
+import ./saving
 import ./setter { Edition, Number, Shift, last_number }
 import ./wiring { cord_total }
 import ./wording { hints_phrase }
@@ -160,7 +161,12 @@ view Entries(shift: Shift, lines: List<Line>) {
         >
           "No. {line.number}"
         </button>
-        "progress" => <span class.stamped={line.is_solved}>{line.progress}</span>
+        "progress" => if line.is_solved
+            and not saving.is_logged(Edition { shift, number: line.number }) {
+          "Solved, not saved"
+        } else {
+          <span class.stamped={line.is_solved}>{line.progress}</span>
+        }
         "hints" => "{line.hints}"
         else => if not line.is_solved { <GiveUp edition={Edition { shift, number: line.number }}/> }
       }

@@ -175,6 +175,16 @@ pub fn Progress.with_unsaved(self, before: Progress, unsaved: Progress) -> Progr
   merged
 }
 
+// Whether this save has a win that `held` has. An earlier game's record is slow to work out, so
+// that's only done if the two differ.
+pub fn Progress.has_win_of(self, held: Progress, edition: Edition) -> Bool {
+  claim if held.record(edition) returns won {
+    if @record(edition) returns saved { not won.is_solved or result == saved.is_solved }
+  }
+
+  @is_alike_at(key_for(edition), held) or @record(edition).is_solved
+}
+
 fn Progress.is_alike_at(self, key: Str, other: Progress) -> Bool {
   @sheets.get(key) == other.sheets.get(key)
     and @records.get(key) == other.records.get(key)

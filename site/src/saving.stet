@@ -3,6 +3,7 @@ import json
 import storage
 import ./game
 import ./progress { Progress }
+import ./setter { Edition }
 
 const slot_key = "progress"
 
@@ -15,6 +16,14 @@ var backlog: Backlog? = none
 live other_tabs = storage.watch(slot_key, on.outside_change: hear_other_tabs())
 
 pub live progress = @backlog?.held else @slot.value
+
+// Whether the browser has the record of a notebook that's solved.
+pub fn is_logged(edition: Edition) -> Bool {
+  match @backlog {
+    some(backlog) => backlog.saved.has_win_of(backlog.held, edition)
+    none => not @slot.is_unreadable
+  }
+}
 
 // A browser has no lock on its storage, so this is only for what the player has just done. A tab
 // that saved by itself could write over a move that's being made in another.

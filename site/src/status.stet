@@ -5,6 +5,7 @@ import ./contradiction { Contradiction }
 import ./game
 import ./hints
 import ./listing { next_unsolved }
+import ./saving
 import ./setter { Shift }
 import ./sheet { Mark }
 import ./wording
@@ -62,12 +63,18 @@ view LastCords() {
 view Solved() {
   found =
     "You’ve found all eighteen cords, and no other wiring fits these {game.traces.size} calls."
+  record = wording.solved_phrase(game.record)
+  outcome = if saving.is_logged(game.edition) {
+    "Logged as solved {record}."
+  } else {
+    "Solved {record}, but that couldn’t be saved on this device."
+  }
 
   <Message
     tone={:good}
     icon={icons.party_popper}
     title="The switchboard is mapped!"
-    text="{found} Logged as solved {wording.solved_phrase(game.record)}."
+    text="{found} {outcome}"
   >
     if Shift.all.get(Int(game.edition.shift) + 1) is some(harder) {
       <button on.click={game.open_shift(harder)}>"Try the {harder.name} shift"</button>
