@@ -156,3 +156,29 @@ test "no run of clicks, keys and reloads breaks the page" {
   set_time_limit(3m)
   open_tab(each("/", "/?shift=night&notebook=7")).run_random_steps(150)
 }
+
+fn is_in_window(tab: BrowserTab, target: Str, height: Int) -> Bool {
+  box = tab.bounding_box(target)
+  box.y >= 0.0 and box.y + box.height <= F64(height)
+}
+
+test "in a short window a contradiction and a hint are in view, and the pressed cell stays put" {
+  set_time_limit(2m)
+  (width, height) = each((1093, 525), (844, 390), (375, 553), (568, 320))
+  tab = open_tab("/")
+  tab.resize(width, height)
+  tab.click("Grids")
+  place = tab.bounding_box(cell("red-6-3"))
+  tab.point_at(cell("red-6-3"), 5.0, 5.0)
+  tab.pointer_down()
+  tab.pointer_up()
+  expect is_in_window(tab, css(".message strong", text: "Crossed wires!"), height)
+  expect tab.bounding_box(cell("red-6-3")) == place
+  expect not tab.bounding_box(css(".says")).overlaps(place)
+
+  for key in ["t", "h"] { tab.press(key) }
+  expect message(tab).starts_with("Hint. Look at call 1.")
+  expect is_in_window(tab, css(".message p"), height) and is_in_window(tab, "Explain", height)
+  tab.click("Explain")
+  expect is_in_window(tab, "Write it in", height) and not tab.overflows_horizontally(css("html"))
+}
