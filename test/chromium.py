@@ -57,8 +57,7 @@ class Browser:
         self.session = {}
         target = self.ask("Target.createTarget", url="about:blank", newWindow=True, **self.context)
         self.session = self.ask("Target.attachToTarget", flatten=True, **target)
-        window = {"width": 1280, "height": 800, "deviceScaleFactor": 1, "mobile": False}
-        self.ask("Emulation.setDeviceMetricsOverride", **window)
+        self.resize(1280, 800)
         self.ask("Emulation.setFocusEmulationEnabled", enabled=True)
         media = [
             {"name": "prefers-reduced-motion", "value": "reduce"},
@@ -66,6 +65,10 @@ class Browser:
         ]
         self.ask("Emulation.setEmulatedMedia", features=media)
         return self.session
+
+    def resize(self, width, height):
+        window = {"width": width, "height": height, "deviceScaleFactor": 1, "mobile": False}
+        self.ask("Emulation.setDeviceMetricsOverride", **window)
 
     def visit(self, address):
         self.set_out_for(address)
