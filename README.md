@@ -21,6 +21,8 @@ a screen reader.
   drawing, or tap one and then the other.
 - **Hint** first says where to look, then gives the reasoning, and then offers to write it in.
 - **On a phone,** the "Calls" and "Grids" buttons under the drawing go straight to each.
+- **The message** that has hints, contradictions and the win stays in view in any window from 320×320.
+  It doesn't move the cell that was just pressed, or grow over it, and a long one scrolls within itself.
 - **The shifts** get harder. By day, each call is missing just one cord. In the evening, you have to
   find the one number at which two missing cords can meet. At night, that takes crosses too.
 
@@ -69,6 +71,7 @@ These must always hold:
   played again. Merely opening it doesn't bring it back.
 - A tab that the player isn't touching never loses or undoes anything that they do in another.
 - The page says that a notebook is logged as solved only if that record has been saved.
+- Whenever a hint is counted, the player can see it without scrolling.
 
 ## Limits
 

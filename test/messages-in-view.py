@@ -9,7 +9,7 @@ from chromium import browser_and_site, element
 
 # Both sides of each size at which the layout changes, and then some that are drawn by lot.
 EDGES = [(width, height) for width in (320, 640, 641, 1120, 1121) for height in (320, 575, 576)]
-EDGES += [(1121, 480), (1121, 481), (1121, 660)]
+EDGES += [(1121, 544), (1121, 545), (1121, 660)]
 LOT = random.Random(1)
 DRAWN = [(LOT.randint(320, 1400), LOT.randint(320, 800)) for _ in range(6)]
 
@@ -91,16 +91,14 @@ def faults(browser, scene, is_far):
         browser.ask("Input.dispatchKeyEvent", type="keyDown", key=key)
     browser.evaluate("drawn()")
 
-    # Under the drawing of a wide window, a hint's reasoning takes the lines that it needs.
-    may_move = json.dumps(scene.keys.endswith("hh")) + " && innerWidth > 1120 && innerHeight > 480"
     heading = "$('.message strong')"
     must_hold = {
         "it's another message": f"{heading}.textContent == '{scene.title}'",
         "its title is out of sight": f"shows($('.message p'), {heading}.getClientRects()[0])",
         "its words can't all be read": "shows($('.message p'))",
         "a button is out of sight": "all('.actions button').every(it => shows(it))",
-        "the cell has moved": f"{may_move} || {cell}.getBoundingClientRect().y == {box['y']}",
-        "the cell is covered": f"{may_move} || shows({cell})",
+        "the cell has moved": f"{cell}.getBoundingClientRect().y == {box['y']}",
+        "the cell is covered": f"shows({cell})",
         "the page scrolls sideways": "document.documentElement.scrollWidth <= innerWidth",
         "a cell or a call can't be used": "all('.cell, .entry').every(isUsable)",
     }

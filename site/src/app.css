@@ -30,7 +30,7 @@ main {
   align-items: start;
 }
 
-.desk { display: grid; gap: 0.65rem; grid-template-columns: minmax(0, 1fr) }
+.desk { display: flex; flex-direction: column; gap: 0.65rem }
 .grids { display: grid; grid-template-columns: repeat(3, minmax(0, 1fr)); gap: 0.75rem }
 nav { display: none }
 :global(:is(#grids, #calls)) { outline: 0 }
@@ -39,8 +39,18 @@ nav { display: none }
   hgroup p { display: none }
 }
 
+/* So that the grids stay put, a fourth line spreads into the gaps around the message. */
+@media (min-width: 70.01rem) {
+  .says { --longest-message: 5.7rem; display: grid; align-content: center; height: 4.5rem }
+}
+
+/* In a window this short, the message could be scrolled out of either edge. */
+@media (min-width: 70.01rem) and (max-height: 34rem) {
+  .says { --longest-message: 4.5rem; position: sticky; z-index: 2; inset-block: 0 }
+}
+
 /* On a small screen everything is in one column. The message goes near the end, so that the grids
-   don't move under a finger when its length changes. */
+   don't move under a finger when its length changes, and it stays in view while they scroll. */
 @media (max-width: 70rem) {
   .exchange { padding: 0.6rem 0.6rem 0 }
   main { display: flex; flex-direction: column; gap: 0.75rem; align-items: stretch }
@@ -48,15 +58,17 @@ nav { display: none }
   .grids { grid-template-columns: repeat(auto-fit, minmax(13rem, 1fr)) }
   .picker { order: 1; width: 100% }
   .drawing, .grids { order: -1 }
+  .says { position: sticky; z-index: 2; bottom: var(--under-message) }
+  .says { margin-inline: -0.6rem; padding: 0.3rem 0.6rem 0; background: #261911 }
   nav { display: grid; grid-template-columns: 1fr 1fr; gap: 0.4rem; margin-top: 0.35rem }
   nav button { height: 1.9rem; min-height: 0; padding-block: 0; background: var(--bakelite); border: 1px solid #8d6f3a88 }
 }
 
-/* If there's room, the drawing and the tools stay in view while the grids and the calls scroll. */
+/* If there's room, the drawing and the tools stay in view too. */
 @media (max-width: 70rem) and (min-height: 36rem) {
-  .drawing, .says, .does { position: sticky; z-index: 2; margin-inline: -0.6rem; background: #261911 }
+  .drawing, .does { position: sticky; z-index: 2; margin-inline: -0.6rem; background: #261911 }
   .drawing { top: 0; padding: 0.3rem 0.6rem }
-  .says { bottom: 3.2rem; margin-bottom: -0.75rem; padding: 0.3rem 0.6rem 0 }
+  .says { margin-bottom: -0.75rem }
   .does { bottom: 0; display: grid; grid-template-columns: minmax(0, 1fr); height: 3.25rem; padding-inline: 0.6rem }
 }
 

@@ -84,7 +84,7 @@ test "in a narrow window a long hint doesn't cover the cell that has the focus" 
 test "in a narrow window nothing covers the focus, wherever the keys take it" {
   set_time_limit(5m)
   tab = if each(true, false) { open_long_hint() } else { open_long_contradiction() }
-  (width, height) = each((340, 580), (641, 580), (1120, 745))
+  (width, height) = each((340, 580), (641, 580), (1120, 745), (340, 400), (1280, 320))
   tab.resize(width, height)
   tab.focus(css("#call-1"))
   for (key, goal) in [("tab", ".does :focus"), ("shift+tab", "#call-1:focus")] {

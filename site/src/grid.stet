@@ -1,4 +1,5 @@
 // One panel's wiring grid, with a row for each input and a column for each output.
+import browser
 import icons { Icon }
 import ./game
 import ./hints
@@ -23,6 +24,15 @@ fn look_of(sheet: Sheet, cord: Cord) -> Look {
 }
 
 fn cell_id(cord: Cord) -> HtmlName { "cell-{cord.panel.name}-{cord.input}-{cord.output}" }
+
+var last_pressed: Cord? = none
+
+// How many pixels of the window are below the cell that was last pressed, if that's in it.
+pub fn room_below_pressed_cell() -> Int? {
+  box = (try document.get_element_by_id(cell_id(try @last_pressed))).get_bounding_client_rect()
+  room = Window.size().1 - (try box.bottom.ceil().to_int())
+  if room >= 0 { room } else { none }
+}
 
 // The cell that an arrow key goes to, if that's in the grid.
 fn neighbor(cord: Cord, key: Str) -> Cord? {
@@ -69,7 +79,10 @@ pub view Grid(panel: Panel) {
 view Cell(cord: Cord, is_cursor: Bool, on.enter) {
   live look = look_of(game.sheet, cord)
 
-  fn write(sign: Sign) { game.toggle(Mark { cord, sign }) }
+  fn write(sign: Sign) {
+    @last_pressed = cord
+    game.toggle(Mark { cord, sign })
+  }
 
   fn press(event: KeyEvent) {
     if event.ctrl or event.meta or event.alt { return }

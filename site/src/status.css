@@ -2,10 +2,11 @@
 .message {
   --tone: var(--brass);
   display: grid;
-  grid-template-columns: auto 1fr auto;
+  grid-template: minmax(0, 1fr) / auto 1fr auto;
   gap: 0.75rem;
   align-items: center;
   min-height: 4.5rem;
+  max-height: var(--longest-message);
   padding: 0.25rem 0.75rem;
   background: color-mix(in srgb, var(--tone) 9%, var(--bakelite));
   border: 1px solid color-mix(in srgb, var(--tone) 35%, #000);
@@ -17,7 +18,7 @@
 .message[data-tone=hint] { --tone: var(--hint) }
 .message > :global(svg) { width: 1.4rem; height: 1.4rem; color: var(--tone) }
 
-p { margin: 0; font-size: 0.95rem; line-height: 1.33 }
+p { max-height: 100%; margin: 0; overflow-y: auto; font-size: 0.95rem; line-height: 1.33 }
 strong { color: var(--tone) }
 .actions { display: flex; gap: 0.4rem }
 
@@ -31,9 +32,15 @@ strong { color: var(--tone) }
   border-radius: 4px;
 }
 
+/* --room is how many pixels of the window are below the cell that was pressed. */
+@media (max-width: 70rem) {
+  .message { max-height: min(var(--longest-message), var(--room, 9999) * 1px - var(--under-message) - 0.3rem) }
+}
+
 @media (max-width: 40rem) {
   .message { grid-template-columns: 1fr auto; gap: 0.5rem; min-height: 4rem; padding-inline: 0.55rem }
   .message > :global(svg) { display: none }
   p, .mark { font-size: 0.82rem }
-  .actions { flex-direction: column; gap: 0.2rem; align-items: end }
+  .actions { flex-direction: column; gap: 0.2rem; align-items: end; max-height: 100% }
+  .actions button { flex: 0 1 2rem; height: auto; min-height: 0 }
 }

@@ -3,6 +3,7 @@ import icons { Drawing, Icon }
 import ./advice { Advice }
 import ./contradiction { Contradiction }
 import ./game
+import ./grid
 import ./hints
 import ./listing { next_unsolved }
 import ./saving
@@ -11,7 +12,16 @@ import ./sheet { Mark }
 import ./wording
 
 pub view Status() {
-  <div class="status-strip" role="status" tabindex="-1">
+  var room: Int? = none
+
+  // In one column the strip lies over the foot of the window, and grows upward with its message.
+  task keep_clear_of_the_pressed_cell {
+    restart on game.sheet, game.selected, hints.advice, hints.is_explained
+
+    if Window.matches_media("(max-width: 70rem)") { @room = grid.room_below_pressed_cell() }
+  }
+
+  <div class="status-strip" role="status" tabindex="-1" style.--room={@room}>
     if hints.advice is some(advice) {
       <Hint advice={advice}/>
     } else if game.contradiction is some(found) {
@@ -139,7 +149,8 @@ view Message(
 ) {
   <div class="message" data-tone={tone.name}>
     <Icon name={icon}/>
-    <p>
+    // A long message scrolls, and the next starts from its top.
+    <p key={text}>
       <strong>{title}</strong>
       " {text}"
       for position, mark in marks key position { " " <MarkTag mark={mark}/> }
