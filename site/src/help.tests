@@ -1,5 +1,5 @@
 import test_tabs { css, open_tab, role }
-import ./playing { cell, chosen_call, crosses, message, ticks }
+import ./playing { cell, chosen_call, crosses, hold, message, read_logbook, ticks }
 
 with test_tabs
 
@@ -38,4 +38,16 @@ test "the other shortcuts do what the help says" {
   expect crosses(tab) == ["red-1-1"]
   tab.press("h")
   expect message(tab).starts_with("Hint. Look at call 1.")
+}
+
+test "a held H gives only the nudge, a held P swaps pens once, and a held arrow goes on" {
+  tab = open_tab("/")
+  hold(tab, "h", 5)
+  expect message(tab).starts_with("Hint. Look at call 1.") and tab.is_visible("Explain")
+  expect read_logbook(tab)[1..] == ["No. 1, 0 of 18 cords, 1 hint"]
+  hold(tab, "p", 1)
+  expect tab.texts(css(".tools [aria-pressed=true]")) == ["Cross"]
+  tab.focus(cell("red-1-2"))
+  hold(tab, "right", 2)
+  expect tab.is_focused(cell("red-1-5"))
 }

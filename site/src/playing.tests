@@ -116,3 +116,10 @@ pub fn open_notebook(tab: BrowserTab) -> Text {
 pub fn give_up_notebook(tab: BrowserTab, name: Str) {
   for label in ["Give up {name}", "Give it up"] { tab.click(label) }
 }
+
+// Presses a key, keeps it down while it repeats, and lets it go.
+pub fn hold(tab: BrowserTab, key: Str, repeats: Int) {
+  tab.key_down(key)
+  for _ in 0..repeats { tab.key_repeat(key) }
+  tab.key_up(key)
+}
