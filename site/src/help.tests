@@ -51,3 +51,37 @@ test "a held H gives only the nudge, a held P swaps pens once, and a held arrow 
   hold(tab, "right", 2)
   expect tab.is_focused(cell("red-1-5"))
 }
+
+// All that a player can see or undo, after some presses of a key that each repeat so many times.
+fn after_presses(target: Str, key: Str, presses: Int, repeats: Int) -> List<Text> {
+  tab = open_tab("/", browser: "{presses} and {repeats}")
+  for label in ["Turn the bell off", css("#call-8")] { tab.click(label) }
+  for row in 1..=6 { tab.right_click(cell("green-{row}-{row}")) }
+  for _ in 0..3 { tab.click("Undo") }
+  if target == "Explain" { tab.click("Hint") }
+  tab.focus(target)
+  keys = key.split('+').list()
+  (modifiers, last) = (keys[..keys.size - 1], keys[keys.size - 1])
+  for modifier in modifiers { tab.key_down(modifier) }
+  for _ in 0..presses { hold(tab, last, repeats) }
+  for modifier in modifiers { tab.key_up(modifier) }
+  seen = [tab.screen(), tab.name_of(css(":focus")), tab.stored(:local, "progress") else ""]
+  tab.press("ctrl+z")
+  seen.list() + [tab.screen()]
+}
+
+const repeating_keys = ["up", "down", "left", "right", "j", "k", "ctrl+z", "ctrl+shift+z"]
+
+test "a key that's held acts once, unless it's one that steps along" {
+  set_time_limit(2m)
+  listed = commands.map(it => it.keys.replace("mod", "ctrl"))
+  in_a_grid: List<Text> = [
+    "t", "shift+t", "x", "enter", "shift+enter", "space", "up", "down", "left", "right",
+  ]
+  presses = (listed + in_a_grid).map(key => (cell("red-3-3"), key))
+    + ["Hint", "Explain", "Turn the bell on"].map(label => ("{label}", "enter"))
+  (target, key) = presses[each(0..20)]
+  expect presses.size == 20
+  times = if repeating_keys.has(key) { 2 } else { 1 }
+  expect after_presses(target, key, 1, 1) == after_presses(target, key, times, 0)
+}
