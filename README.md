@@ -28,7 +28,9 @@ a screen reader.
 
 Each shift has 9,999 numbered notebooks, which are the same for everyone and can be shared by a
 link. If a link has a shift or a number but names no notebook, the page says so, and which one it
-opened. Marks are kept in the browser. "How to play" lists the keys.
+opened. Marks are kept in the browser. "How to play" lists the keys. T, X, P and H act once however
+long they're held, and so does Enter on a cell, a hint's button or the bell. The arrows, J, K, Undo and
+Redo repeat.
 
 ## The logbook
 

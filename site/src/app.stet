@@ -54,7 +54,8 @@ view Page() {
     on.keydown={
       // Keys don't leave a dialog, but the focus may be on a notice outside it.
       if logbook.is_open { return }
-      if @listener.press(event, help.commands) is some(command) { help.run(command) }
+      command = @listener.press(event, help.commands) else return
+      if command.repeats or not event.repeat { help.run(command) }
     }
   >
     <header>

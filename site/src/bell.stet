@@ -2,6 +2,7 @@
 import browser
 import icons { Icon }
 import storage
+import ./keys { ignore_held_enter }
 
 live is_silent = storage.slot("silent", false)
 
@@ -40,6 +41,7 @@ pub view BellSwitch() {
     aria-label={@label}
     data-tip={@label}
     on.click={@is_silent.set(not @is_silent.value)}
+    on.keydown={ignore_held_enter(event)}
   >
     <Icon name={if @is_silent.value { icons.volume_x } else { icons.volume_2 }}/>
   </button>

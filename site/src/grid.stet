@@ -3,6 +3,7 @@ import browser
 import icons { Icon }
 import ./game
 import ./hints
+import ./keys { ignore_held_enter }
 import ./sheet { Mark, Sheet, Sign }
 import ./wiring { Cord, Panel, Socket, socket_count, sockets }
 import ./wording { cord_name }
@@ -85,10 +86,11 @@ view Cell(cord: Cord, is_cursor: Bool, on.enter) {
   }
 
   fn press(event: KeyEvent) {
+    ignore_held_enter(event)
     if event.ctrl or event.meta or event.alt { return }
     match event.key {
-      "t" | "T" => write(:tick)
-      "x" | "X" => write(:cross)
+      "t" | "T" => if not event.repeat { write(:tick) }
+      "x" | "X" => if not event.repeat { write(:cross) }
       "ArrowUp" | "ArrowDown" | "ArrowLeft" | "ArrowRight" => {
         if neighbor(cord, event.key) is some(next) { Window.focus(cell_id(next)) }
       }

@@ -4,7 +4,16 @@ import widgets/shortcuts { Command }
 import ./game
 import ./hints
 
-pub type Action = next_call | previous_call | swap_pen | hint | undo | redo | help
+// An action that `repeats` is taken again and again while its key is held.
+pub table Action | repeats: Bool {
+  next_call      | true
+  previous_call  | true
+  swap_pen       | false
+  hint           | false
+  undo           | true
+  redo           | true
+  help           | false
+}
 
 pub const commands: List<Command<Action>> = [
   Command { id: :next_call, label: "Trace the call below", keys: "j" },

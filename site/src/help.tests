@@ -1,4 +1,4 @@
-import test_tabs { css, open_tab, role }
+import test_tabs { BrowserTab, css, open_tab, role }
 import ./playing { cell, chosen_call, crosses, hold, message, read_logbook, ticks }
 
 with test_tabs
@@ -52,7 +52,12 @@ test "a held H gives only the nudge, a held P swaps pens once, and a held arrow 
   expect tab.is_focused(cell("red-1-5"))
 }
 
-// All that a player can see or undo, after some presses of a key that each repeat so many times.
+fn game_in(tab: BrowserTab) -> List<Text> {
+  tab.texts(css(".message, .tools [aria-pressed=true], #help-title"))
+    + [chosen_call(tab), tab.name_of(css(":focus")), tab.stored(:local, "progress") else ""]
+}
+
+// The game after some presses of a key, which each repeat so many times, and then after an Undo.
 fn after_presses(target: Str, key: Str, presses: Int, repeats: Int) -> List<Text> {
   tab = open_tab("/", browser: "{presses} and {repeats}")
   for label in ["Turn the bell off", css("#call-8")] { tab.click(label) }
@@ -65,9 +70,9 @@ fn after_presses(target: Str, key: Str, presses: Int, repeats: Int) -> List<Text
   for modifier in modifiers { tab.key_down(modifier) }
   for _ in 0..presses { hold(tab, last, repeats) }
   for modifier in modifiers { tab.key_up(modifier) }
-  seen = [tab.screen(), tab.name_of(css(":focus")), tab.stored(:local, "progress") else ""]
+  seen = game_in(tab)
   tab.press("ctrl+z")
-  seen.list() + [tab.screen()]
+  seen + game_in(tab)
 }
 
 const repeating_keys = ["up", "down", "left", "right", "j", "k", "ctrl+z", "ctrl+shift+z"]

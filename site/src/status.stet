@@ -5,6 +5,7 @@ import ./contradiction { Contradiction }
 import ./game
 import ./grid
 import ./hints
+import ./keys { ignore_held_enter }
 import ./listing { next_unsolved }
 import ./saving
 import ./setter { Shift }
@@ -121,7 +122,10 @@ view Hint(advice: Advice) {
     text={if hints.is_explained { advice.reasoning } else { advice.nudge }}
     marks={if hints.is_explained { advice.marks } else { [] }}
   >
-    <button on.click={if hints.is_explained { hints.follow() } else { hints.ask() }}>
+    <button
+      on.click={if hints.is_explained { hints.follow() } else { hints.ask() }}
+      on.keydown={ignore_held_enter(event)}
+    >
       if not hints.is_explained {
         "Explain"
       } else if advice.hint is :mistake(_) {

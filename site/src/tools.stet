@@ -2,6 +2,7 @@
 import icons { Icon }
 import ./game
 import ./hints
+import ./keys { ignore_held_enter }
 import ./sheet { Sheet }
 
 pub view Tools() {
@@ -42,7 +43,7 @@ pub view Tools() {
     >
       <Icon name={icons.eraser}/>
     </button>
-    <button disabled={game.is_solved} on.click={hints.ask()}>
+    <button disabled={game.is_solved} on.click={hints.ask()} on.keydown={ignore_held_enter(event)}>
       <Icon name={icons.lightbulb}/>"Hint"
     </button>
   </div>
