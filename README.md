@@ -21,16 +21,17 @@ a screen reader.
   drawing, or tap one and then the other.
 - **Hint** first says where to look, then gives the reasoning, and then offers to write it in.
 - **On a phone,** the "Calls" and "Grids" buttons under the drawing go straight to each.
-- **The message** that has hints, contradictions and the win stays in view in any window from 320×320.
-  It doesn't move the cell that was just pressed, or grow over it, and a long one scrolls within itself.
+- **The message** that has hints, contradictions and the win stays in view in any window from
+  320×320. It doesn't move the cell that was just pressed, or grow over it, and a long one scrolls
+  within itself.
 - **The shifts** get harder. By day, each call is missing just one cord. In the evening, you have to
   find the one number at which two missing cords can meet. At night, that takes crosses too.
 
 Each shift has 9,999 numbered notebooks, which are the same for everyone and can be shared by a
 link. If a link has a shift or a number but names no notebook, the page says so, and which one it
 opened. Marks are kept in the browser. "How to play" lists the keys. T, X, P and H act once however
-long they're held, and so does Enter on a cell, a hint's button or the bell. The arrows, J, K, Undo and
-Redo repeat.
+long they're held, and so does Enter on a cell, a hint's button or the bell. The arrows, J, K, Undo
+and Redo repeat.
 
 ## The logbook
 
@@ -79,23 +80,26 @@ These must always hold:
 
 - **A crash can lose work.** A browser that's killed can lose its last minute of moves, hint counts
   and records. Of two moves or hints in two tabs at the same instant, only one may be kept.
-- **Trouble with saving is quiet.** If storage is full, the page says so once, and doesn't warn again
-  on leaving, which loses what wasn't saved. Other tabs can't know of that work either, so a
-  notebook that's solved in one of them meanwhile is logged without its unsaved hints. If a save can't be read, every notebook opens blank and the logbook is empty, without
-  a word, though the text is kept under "progress.unread".
+- **Trouble with saving is quiet.** If storage is full, the page says so once, and doesn't warn
+  again on leaving, which loses what wasn't saved. Other tabs can't know of that work either, so a
+  notebook that's solved in one of them meanwhile is logged without its unsaved hints. If a save
+  can't be read, every notebook opens blank and the logbook is empty, without a word, though the
+  text is kept under "progress.unread".
 - **Earlier games are checked once.** Telling whether a full sheet from before the logbook is the
   answer takes a millisecond or two, so the page does that in the background: about 7 seconds for
   3,000. Meanwhile the logbook opens as usual and says how many it has yet to list, and "Play No."
   waits if it would have to pass one. What it finds is kept under "checks", apart from the save.
-- **Older versions don't know all that's saved.** A tab that has one open says that it can't save
-  once this version has, until it's reloaded. Rolling the site back to before "Give up" lists a
-  given-up notebook again, without its marks, if it had hints or "hints not recorded". Rolling back
-  to before the logbook drops the records, and keeps the marks.
+- **Older versions don't know all that's saved.** A tab from before "Give up" says that it can't
+  save once this version has, until it's reloaded, and its hints aren't counted. After a rollback
+  that far, it's this version's open tabs that can't save. Rolling the site back to before "Give up"
+  lists a given-up notebook again, without its marks, if it had hints or "hints not recorded".
+  Rolling back to before the logbook drops the records, and keeps the marks.
 - **"Clear the grids" doesn't ask first.** Undo brings the marks back, but not after a reload, a
   change of notebook or another tab's move.
 - **A contradiction can take a while to show.** A call with a gap of three or four legs is never
   checked. Five steps into a notebook, a wrong tick shows at once a little over half the time by day
   and in the evening, and a third of the time at night.
+- **A notice can lie over a cell** in a narrow window, until it goes or is dismissed.
 - **An address that names no notebook** opens whichever was last used in any tab, so a reload there
   can change the puzzle.
 
@@ -132,7 +136,8 @@ yet, and a "sheet" is the marks in a notebook's three grids:
 | A contradiction is always found for a call that reaches the wrong person or is blocked in a gap of one or two legs, for a row or a column with no cell left, and for a whole wiring that doesn't fit the calls. | contradiction.stet |
 
 Of the marks and the logbook, as one tab holds them in memory. **That the browser then keeps them
-isn't proved,** and "Where the proofs stop" says when it doesn't.
+isn't proved,** and "Limits" says when it doesn't. The rules about moves, hints and giving up are of
+one save at a time. Putting unsaved work together with another tab's save has its own two rows.
 
 | Rule | Where, in site/src |
 |-|-|
@@ -144,6 +149,8 @@ isn't proved,** and "Where the proofs stop" says when it doesn't.
 | A move or a hint changes no other notebook's record, and noting that one was opened changes none. | progress.stet, play.stet |
 | Giving up an unsolved notebook rubs out its marks, and leaves a solved one as it is. It changes no other notebook's marks, hides no other, and changes no record, not even its own. | progress.stet |
 | A notebook that's given up isn't listed as begun. Its next mark or hint ends that, and nothing else does. | progress.stet, listing.stet |
+| Putting unsaved work together with another tab's save leaves every notebook that has none just as it was saved. | progress.stet |
+| In a notebook that has some, a saved win keeps its record, an unsaved win is kept, and a hint in either tab means that it isn't unaided, unless the other has saved its win. Unless the other tab solved it or gave it up, each cell that it changed is as it saved it, and the rest keep the unsaved marks, unless a new tick unplugs them. That this is done for every such notebook is only tested. | progress.stet, record.stet |
 | A shift's lists are in number order, and have each begun or solved notebook with its own record, and no others. Only an earlier game that awaits its check may be left out. | listing.stet |
 | The notebook that's offered next is unsolved, and all that it skips are solved. Once earlier games are checked, there's none only if the rest of the shift is solved. | listing.stet |
 | No move, undo or redo changes which notebook is open. A notebook opens with its own saved marks and nothing to undo. It's reset in the same way when a tab takes in another's marks, or learns that it's been given up. | play.stet |
@@ -155,7 +162,7 @@ These are proved in app.stet of every control, including any that's added later:
 - Once the page has loaded, only the picker, the logbook and the buttons of a solved game open a
   notebook, so a move or a hint can't.
 - Marks are kept only under the notebook that they were made in.
-- Only asking for a hint adds to a count, and no hint is worded until `game.count_hint` has been
+- Only asking for a hint counts one, and no hint is worded until `game.count_hint` has been
   called. That this call adds just one, to the open notebook's count, is only tested.
 - A notebook is given up only after the player has said yes to a question. That the question names
   that notebook is only tested.
@@ -170,10 +177,8 @@ These are proved in app.stet of every control, including any that's added later:
 - The blamed marks all bear on the contradiction, but needn't be the fewest that would show it. The
   page shows one contradiction at a time.
 - The proofs about saving end at the `Progress` value. Its JSON, the browser's storage, and the lines
-  of game.stet that hand it over are only tested. A save can be lost in a crash, when storage is or
-  has been full, or when two tabs save at nearly the same moment, and a tab that's checking earlier
-  games saves by itself. Marks can then vanish, a notebook that was given up can come back, and one
-  that had a hint can be logged as unaided. REVIEWS.md has the cases.
+  of game.stet and saving.stet that hand it over are only tested.
+- A verdict on an earlier game is trusted when it's read back, if the sheet's checksum is the same.
 - That a tab learns of another's moves, hints and giving up is only tested.
 - The claims about records suppose that the setter finishes.
 - The logbook's totals and counts of cords are only tested. So is that "Play No." goes upward and
@@ -201,12 +206,22 @@ backward call and one that crosses a panel twice. It proposes notebooks until on
 - That the logbook agrees with a plain model when two tabs miss each other's saves, and that looking
   at it saves nothing. That it opens within a second with 3,000 earlier games, or with all 29,997
   notebooks solved, which test/logbook-size.py times, as it does giving up.
+- That a tab which nobody touches never writes the save. test/idle-tab.py also plays in one tab while
+  another checks 3,000 earlier games.
+- That once there's room, a tab saves all that it couldn't, in the order that it and other tabs did
+  it, giving up included. That "Logged" is said exactly when the browser has the record.
+  test/blocked-storage.py tries a browser that allows no storage.
+- That each kind of message is in view with its buttons, that the pressed cell stays put and
+  uncovered, and that every cell and call can be reached. test/messages-in-view.py tries 24 window
+  sizes, from 320×320 up.
+- That each of the game's keys acts once or repeats when it's held, as "How to play" above says.
 - That after giving up, the focus goes to a neighboring row's button, or else stays in the logbook.
 - That a hint never stays up once it's wrong or used up. That's checked after every event in every
   page test.
 - That the game fits without scrolling at 77 window sizes, from 1121×660 to 1920×1000, with the test
   machine's fonts. A smaller window may scroll.
-- That in a narrow window, the drawing, the message and the tools don't cover what has the focus.
+- That in a narrow or short window, the drawing, the message and the tools don't cover what has the
+  focus.
 - That each state of a cell looks different and shows the focus, in a high-contrast theme too.
   test/cell-looks.py compares pictures of them.
 - The wording of hints and contradictions, the drawing, the controls and links.
@@ -217,7 +232,8 @@ No test listens to the bell.
 
 The rules are in the files above, and setter.stet makes the puzzles. game.stet and hints.stet hold
 the state, play.stet is the open notebook, and progress.stet is what's saved, including the
-records of record.stet. app.stet puts the views together, each of which has its style sheet beside it.
+records of record.stet. saving.stet keeps that in the browser, and checks.stet has the verdicts on
+earlier games. app.stet puts the views together, each of which has its style sheet beside it.
 
 It uses Stet's look, icons, dialog, toasts, tooltips, shortcuts and extra/undo, and the logbook uses
 widgets/tabs and extra/data_table. The game itself leaves extra/data_table and its grid, which are

@@ -1,5 +1,8 @@
 # Reviews
 
+These are as they were written. Both bugs have since been mended, and so have the gaps about short
+windows, held keys, and "Logged" without a save. README.md says what holds today.
+
 ## 2027-01-09, of e0b549e
 
 Two bugs, both in saving with two tabs open, and both rare. None was found in the puzzles, the hints
