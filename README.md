@@ -66,6 +66,7 @@ These must always hold:
 - A notebook is listed as solved only if its ticks have been the answer, and from then on its record
   never changes.
 - A notebook is unaided only if no hint was shown for it, in any tab, before it was first solved.
+  The limits on saving, under "Limits", are the exceptions to this.
 - Playing one notebook never changes another's marks or record, and looking at the logbook changes
   none.
 - Nothing is given up unless the player confirms it.
