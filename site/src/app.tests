@@ -1,5 +1,5 @@
 import test_tabs { BrowserTab, css, open_blank_tab, open_tab }
-import ./playing { cell, click_cells, first_answer, message, open_with_save }
+import ./playing { cell, click_cells, first_answer, follow_hint, message, open_with_save }
 import ./samples { answer, day, earlier_save }
 
 with test_tabs
@@ -181,4 +181,23 @@ test "in a short window a contradiction and a hint are in view, and the pressed 
   expect is_in_window(tab, css(".message p"), height) and is_in_window(tab, "Explain", height)
   tab.click("Explain")
   expect is_in_window(tab, "Write it in", height) and not tab.overflows_horizontally(css("html"))
+}
+
+test "in the smallest window a long hint scrolls within the message, and the next starts at its top" {
+  tab = open_tab("/?shift=night&notebook=2")
+  tab.resize(320, 320)
+  for _ in 0..2 { follow_hint(tab) }
+  for label in ["Hint", "Explain"] { tab.click(label) }
+  expect is_in_window(tab, "Write it in", 320)
+
+  (words, title) = (css(".message p"), css(".message strong"))
+  (frame, top) = (tab.bounding_box(words), tab.bounding_box(title).y - tab.bounding_box(words).y)
+  expect tab.bounding_boxes(css(".message .mark")).any(mark => not mark.overlaps(frame))
+  tab.scroll_by(words, 0.0, 1000.0)
+  expect tab.bounding_box(words) == frame and not tab.bounding_box(title).overlaps(frame)
+  expect tab.bounding_boxes(css(".message .mark")).last()?.overlaps(frame) == true
+
+  tab.click("Write it in")
+  expect message(tab).starts_with("Call 1. Line 4 rang the baker, but two cords are missing.")
+  expect tab.bounding_box(title).y - tab.bounding_box(words).y == top
 }

@@ -123,3 +123,10 @@ pub fn hold(tab: BrowserTab, key: Str, repeats: Int) {
   for _ in 0..repeats { tab.key_repeat(key) }
   tab.key_up(key)
 }
+
+// Stet's own notices, such as the one about saving, and then the game's.
+pub fn notices(tab: BrowserTab) -> List<Text> { tab.texts(css("#notices p, .toast")) }
+
+pub fn follow_hint(tab: BrowserTab) {
+  for label in ["Hint", "Explain", "Write it in"] { tab.click(label) }
+}

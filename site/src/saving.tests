@@ -1,13 +1,14 @@
 import json
 import test_tabs { BrowserTab, css, open_blank_tab, open_tab, wait }
 import ./playing {
-  cell, click_cells, first_answer, give_up_notebook, message, open_with_save, read_logbook, seal,
-  ticks,
+  cell, click_cells, crosses, empty_leaf, first_answer, give_up_notebook, message, notices,
+  open_notebook, open_with_save, read_logbook, seal, ticks,
 }
 import ./record { Record }
 import ./samples { answer, cross, day, earlier_progress, earlier_save, tick }
 import ./setter { Edition, Number }
 import ./sheet { Sheet }
+import ./wiring { Panel, sockets }
 import ./wording { solved_phrase }
 
 with test_tabs
@@ -252,4 +253,87 @@ test "the winning message says “Logged” exactly when the browser has that re
         and message(tab).ends_with(", but that couldn’t be saved on this device.")
     }
   }
+}
+
+test "two tabs that both couldn't save end with the work of both, in the order that they saved" {
+  (first, second) = (open_tab("/"), open_tab("/"))
+  for tab in [first, second] { tab.set_storage_full(true) }
+  click_cells(first, ["red-1-1", "blue-1-1"])
+  second.click(cell("red-1-2"))
+  for tab in [first, second] { tab.set_storage_full(false) }
+  second.click(cell("green-1-1"))
+  first.click(cell("green-2-2"))
+  for tab in [first, second] {
+    tab.reload()
+    expect ticks(tab) == ["red-1-2", "blue-1-1", "green-1-1", "green-2-2"]
+    expect crosses(tab).is_empty()
+  }
+}
+
+test "another tab's giving up rubs out the unsaved marks, and keeps the count of hints" {
+  set_time_limit(2m)
+  (tab, other) = (open_tab("/"), open_tab("/"))
+  for label in ["Hint", "Close the hint"] { tab.click(label) }
+  tab.set_storage_full(true)
+  click_cells(tab, ["red-1-1", "blue-1-1"])
+  tab.set_storage_full(false)
+  other.click("Logbook")
+  give_up_notebook(other, "Day 1")
+  expect ticks(tab).is_empty() and crosses(tab).is_empty() and tab.is_disabled("Undo")
+  expect read_logbook(tab) == empty_leaf
+  tab.click(cell("green-1-1"))
+  tab.reload()
+  expect ticks(tab) == ["green-1-1"] and read_logbook(tab)[1..] == ["No. 1, 1 of 18 cords, 1 hint"]
+}
+
+test "an unsaved win has its sign and is in the totals, and going on to the next saves it" {
+  set_time_limit(2m)
+  tab = open_tab("/")
+  tab.set_storage_full(true)
+  click_cells(tab, first_answer)
+  expect seal(tab) == "Solved unaided"
+  expect read_logbook(tab) == ["1 solved, 1 unaided, 0 begun", "No. 1, Solved, not saved, unaided"]
+  tab.set_storage_full(false)
+  tab.click("Play No. 2")
+  tab.visit("/")
+  expect open_notebook(tab) == "Day No. 2" and read_logbook(tab)[1..] == ["No. 1, Solved, unaided"]
+}
+
+test "a hint that couldn't be saved isn't counted if another tab solves the notebook first" {
+  set_time_limit(2m)
+  (tab, other) = (open_tab("/"), open_tab("/"))
+  tab.set_storage_full(true)
+  tab.click("Hint")
+  tab.set_storage_full(false)
+  click_cells(other, first_answer)
+  for each_tab in [tab, other] {
+    expect message(each_tab) == "{mapped} Logged as solved unaided."
+  }
+}
+
+test "earlier games are checked once, and again without a notice if the verdicts can't be read" {
+  set_time_limit(2m)
+  straight_across = Sheet.of(Panel.all.flat_map(panel => sockets.map(it => tick(panel, it, it))))
+  saved = earlier_save(List.filled_by(500, it => (day(it + 1), straight_across)))
+  tab = open_with_save(saved)
+  wait(1s)
+  for is_damaged in [false, true] {
+    if is_damaged { tab.store(:local, "checks", "nonsense", is_heard: false) }
+    tab.reload()
+    tab.click("Logbook")
+    expect tab.has_text(css(".logbook"), "Checking") == is_damaged
+    if is_damaged { wait(1s) }
+    expect tab.texts(css(".totals dd")) == ["0", "0", "500"]
+    expect not tab.has_text(css(".logbook"), "Checking") and notices(tab).is_empty()
+    expect tab.stored(:local, "progress") == saved
+  }
+}
+
+test "a save that can't be read is left until the next move, which keeps a copy of it" {
+  tab = open_with_save("nonsense")
+  expect ticks(tab).is_empty() and crosses(tab).is_empty() and notices(tab).is_empty()
+  expect tab.stored(:local, "progress") == "nonsense"
+  tab.click(cell("red-6-4"))
+  tab.reload()
+  expect ticks(tab) == ["red-6-4"] and tab.stored(:local, "progress.unread") == "nonsense"
 }

@@ -1,5 +1,7 @@
 import test_tabs { css, open_tab }
-import ./playing { cell, cells, chosen_call, click_cells, first_answer, message, sockets_on }
+import ./playing {
+  cell, cells, chosen_call, click_cells, first_answer, follow_hint, message, sockets_on,
+}
 
 with test_tabs
 
@@ -102,4 +104,17 @@ test "full grids with two cords swapped aren't a solution" {
   click_cells(tab, ["green-3-3", "green-6-6"])
   expect tab.texts(css(".count")) == ["6 of 6", "6 of 6", "6 of 6"]
   expect message(tab).starts_with("Crossed wires! Call 15") and not tab.is_visible("All in order")
+}
+
+test "the winning message counts the hints, and offers a harder shift if there is one" {
+  set_time_limit(2m)
+  (shift, count, buttons) = each<(Text, Int, List<Text>)>(
+    ("evening", 15, ["Try the night shift", "Play No. 2"]),
+    ("night", 18, ["Play No. 2"]),
+  )
+
+  tab = open_tab("/?shift={shift}&notebook=1")
+  while not tab.is_disabled("Hint") { follow_hint(tab) }
+  expect message(tab).ends_with("Logged as solved with {count} hints.")
+  expect tab.texts(css(".message button")) == buttons
 }
