@@ -1,43 +1,47 @@
-import test_tabs { BrowserTab, css, open_blank_tab, open_tab }
-import ./playing { cell, click_cells, first_answer, follow_hint, message, open_with_save }
-import ./samples { answer, day, earlier_save }
+import test_tabs { BrowserTab, css, open_tab }
+import ./playing {
+  cell, click_cells, first_answer, follow_hint, message, open_on_phone, open_with_save,
+}
+import ./samples { Grids, answer, day, earlier_save }
 
 with test_tabs
 
+fn is_in_window(tab: BrowserTab, target: Str, height: Int) -> Bool {
+  box = tab.bounding_box(target)
+  box.y >= 0.0 and box.y + box.height <= F64(height)
+}
+
+// The drawing, the message and the tools can lie over whatever scrolls past them.
+fn is_covered(tab: BrowserTab, selector: Str) -> Bool {
+  covers = ":is(.drawing, .says, .does)"
+  if tab.count(css("{covers} {selector}")) == 1 { return false }
+  box = tab.bounding_box(css(selector))
+  tab.bounding_boxes(css(covers)).any(cover => cover.overlaps(box))
+}
+
 test "on a phone nothing is cut off, and the drawing and the tools stay in view" {
   width = each(340, 390)
-  tab = open_blank_tab()
-  tab.add_touch_screen()
-  tab.resize(width, 760)
-  tab.visit("/?shift=night&notebook=1")
+  tab = open_on_phone(width, 760, "/?shift=night&notebook=1")
   tab.tap(css("#call-8"))
   tab.tap(cell("green-6-6"))
   expect not tab.overflows_horizontally(css("html"))
   for target in [css(".board"), css(".message"), "Hint"] {
     box = tab.bounding_box(target)
-    expect box.y >= 0.0 and box.y + box.height <= 760.0 and box.x + box.width <= F64(width)
+    expect is_in_window(tab, target, 760) and box.x + box.width <= F64(width)
   }
-}
-
-fn is_in_clear_view(tab: BrowserTab, target: Str, height: Int) -> Bool {
-  box = tab.bounding_box(target)
-  is_covered = tab.bounding_boxes(css(".drawing, .says, .does")).any(it => it.overlaps(box))
-  box.y >= 0.0 and box.y + box.height <= F64(height) and not is_covered
 }
 
 test "on a phone one tap goes to the calls, and one goes back to the grids" {
   (width, height) = each((340, 580), (390, 760), (375, 550), (740, 340))
-  tab = open_blank_tab()
-  tab.add_touch_screen()
-  tab.resize(width, height)
-  tab.visit("/")
+  tab = open_on_phone(width, height)
   expect tab.bounding_box("Calls").y < tab.bounding_box(css(".grids")).y
-  expect not is_in_clear_view(tab, css("#call-1"), height)
+  expect not is_in_window(tab, css("#call-1"), height) or is_covered(tab, "#call-1")
   tab.tap("Calls")
-  expect is_in_clear_view(tab, css("#call-1"), height)
+  expect is_in_window(tab, css("#call-1"), height) and not is_covered(tab, "#call-1")
   tab.tap(css("#call-15"))
   tab.tap("Grids")
-  expect is_in_clear_view(tab, cell("red-1-1"), height) and tab.address() == "/"
+  expect is_in_window(tab, cell("red-1-1"), height) and not is_covered(tab, "#cell-red-1-1")
+  expect tab.address() == "/"
   tab.resize(1280, 800)
   expect not tab.is_visible("Calls")
 }
@@ -45,10 +49,7 @@ test "on a phone one tap goes to the calls, and one goes back to the grids" {
 // The message in this hint is as long as any that following the hints leads to.
 fn open_long_hint() -> BrowserTab {
   tab = open_tab("/?shift=night&notebook=2")
-  for _ in 0..2 {
-    for label in ["Hint", "Explain", "Write it in"] { tab.click(label) }
-  }
-
+  for _ in 0..2 { follow_hint(tab) }
   for label in ["Hint", "Explain"] { tab.click(label) }
   expect message(tab).contains("Meeting at 2 or 4 would put two cords in one socket.")
   tab
@@ -64,20 +65,13 @@ fn open_long_contradiction() -> BrowserTab {
   tab
 }
 
-// The drawing, the message and the tools stay in view, over whatever scrolls past.
-fn is_focus_covered(tab: BrowserTab) -> Bool {
-  if tab.count(css(".drawing :focus, .says :focus, .does :focus")) == 1 { return false }
-  focus = tab.bounding_box(css(":focus"))
-  tab.bounding_boxes(css(".drawing, .says, .does")).any(box => box.overlaps(focus))
-}
-
 test "in a narrow window a long hint doesn't cover the cell that has the focus" {
   tab = open_long_hint()
   tab.resize(390, 640)
   tab.focus(cell("red-1-1"))
   for _ in 0..5 {
     tab.press("down")
-    expect not is_focus_covered(tab)
+    expect not is_covered(tab, ":focus")
   }
 }
 
@@ -90,11 +84,11 @@ test "in a narrow window nothing covers the focus, wherever the keys take it" {
   for (key, goal) in [("tab", ".does :focus"), ("shift+tab", "#call-1:focus")] {
     while tab.count(css(goal)) == 0 {
       tab.press(key)
-      expect not is_focus_covered(tab)
+      expect not is_covered(tab, ":focus")
       if tab.count(css(".cell:focus")) == 0 { continue }
       for _ in 0..5 {
         tab.press(if key == "tab" { "down" } else { "up" })
-        expect not is_focus_covered(tab)
+        expect not is_covered(tab, ":focus")
       }
     }
   }
@@ -155,11 +149,6 @@ test "on a laptop it still fits with a long contradiction" {
 test "no run of clicks, keys and reloads breaks the page" {
   set_time_limit(3m)
   open_tab(each("/", "/?shift=night&notebook=7")).run_random_steps(150)
-}
-
-fn is_in_window(tab: BrowserTab, target: Str, height: Int) -> Bool {
-  box = tab.bounding_box(target)
-  box.y >= 0.0 and box.y + box.height <= F64(height)
 }
 
 test "in a short window a contradiction and a hint are in view, and the pressed cell stays put" {

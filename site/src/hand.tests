@@ -1,5 +1,5 @@
-import test_tabs { BrowserTab, css, open_blank_tab, open_tab }
-import ./playing { ticks }
+import test_tabs { BrowserTab, css, open_tab }
+import ./playing { open_on_phone, ticks }
 
 with test_tabs
 
@@ -48,10 +48,7 @@ test "a cord that's in hand is put away by a second press, or by choosing anothe
 }
 
 test "on a phone, two taps plug in a cord, and an interrupted drag doesn't" {
-  tab = open_blank_tab()
-  tab.add_touch_screen()
-  tab.resize(390, 800)
-  tab.visit("/")
+  tab = open_on_phone(390, 800)
   tab.finger_down(css("#entry-1-1"), 8.0, 8.0)
   tab.finger_move(css("#exit-1-2"), 8.0, 8.0)
   tab.cancel_touch()

@@ -1,5 +1,8 @@
 import test_tabs { open_tab }
-import ./playing { cell, click_cells, first_answer, message, open_with_save, seal, ticks }
+import ./playing {
+  cell, click_cells, first_answer, follow_hint, message, miss_save, open_unheard_pair,
+  open_with_save, seal, ticks,
+}
 import ./samples { answer, day, earlier_save }
 
 with test_tabs
@@ -27,24 +30,24 @@ test "a hint counts when it appears, and not when it's explained, followed or un
 test "the hint that writes the last cord counts, and H on a solved game doesn't" {
   tab = open_tab("/")
   click_cells(tab, first_answer[..17])
-  for label in ["Hint", "Explain", "Write it in"] { tab.click(label) }
+  follow_hint(tab)
   tab.press("h")
   expect message(tab).ends_with("solved with 1 hint.")
 }
 
 test "a tab that missed another's hint still counts it" {
-  (tab, other) = (open_tab("/"), open_tab("/", browser: "other"))
+  (tab, other) = open_unheard_pair()
   for each_tab in [tab, other] { click_cells(each_tab, first_answer[..17]) }
   other.click("Hint")
-  tab.store(:local, "progress", other.stored(:local, "progress"), is_heard: false)
+  miss_save(tab, other)
   tab.click(cell(first_answer[17]))
   expect seal(tab) == "Solved with 1 hint"
 }
 
 test "a tab that missed another's move gives a hint for the newest marks" {
-  (tab, other) = (open_tab("/"), open_tab("/", browser: "other"))
+  (tab, other) = open_unheard_pair()
   other.click(cell("red-6-4"))
-  tab.store(:local, "progress", other.stored(:local, "progress"), is_heard: false)
+  miss_save(tab, other)
   tab.click("Hint")
   expect ticks(tab) == ["red-6-4"] and message(tab).starts_with("Hint. Look at call 2.")
 }

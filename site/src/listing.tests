@@ -1,7 +1,7 @@
 import json
 import ./checks { Checks }
 import ./play { Play }
-import ./samples { answer, cross, day, earlier_progress, solved_save, tick }
+import ./samples { Grids, answer, cross, day, earlier_progress, sheet_of, solved_save, tick }
 
 fn solved_by_day(numbers: [Int]) -> Progress {
   json.try_decode<Progress>(solved_save(numbers)) else panic("a bad sample")
@@ -91,22 +91,12 @@ test "the last unsolved notebook is found from the one after it, and then there'
   expect next_unsolved(solved_by_day(all), day(500)) is none
 }
 
-// The sheets that a move can lead to. `wrong` is full too.
-type Grids = blank | one_cross | all_but_one | wrong | right
-type Step = write(Grids) | undo | redo | hint | hear_other_tab | open(Bool) | check | give_up
+// Single ticks add nothing here, so they're left out to draw more wins.
+type Drawn = Grids where it != :one_tick and it != :clashing_tick
+type Step = write(Drawn) | undo | redo | hint | hear_other_tab | open(Bool) | check | give_up
 type Steps = List<(Bool, Step)> where it.size <= 24
 
-fn sheet_of(grids: Grids, number: Number) -> Sheet {
-  match grids {
-    :blank => Sheet.blank()
-    :one_cross => Sheet.of([cross(:red, 1, 1)])
-    :all_but_one => Sheet.of(answer(day(number)).marks()[1..])
-    :wrong => answer(day(number + 1))
-    :right => answer(day(number))
-  }
-}
-
-// All that has happened to a notebook, from which the ticket's words give its line in the logbook.
+// All that has happened to a notebook, from which README.md's rules give its line in the logbook.
 data Story {
   is_earlier: Bool,
   hints: Int = 0,
@@ -132,7 +122,7 @@ fn lines_of(found: Listing) -> List<Text> {
 }
 
 test "two tabs that may miss each other's saves keep the logbook that a plain model does" (
-  earlier: Grids,
+  earlier: Drawn,
   steps: Steps,
 ) {
   set_time_limit(2m)

@@ -1,7 +1,8 @@
-import test_tabs { BrowserTab, becomes_true, css, open_blank_tab, open_tab, role }
+import test_tabs { becomes_true, css, open_tab, role }
 import ./playing {
-  cell, chosen_call, click_cells, crosses, empty_leaf, first_answer, give_up_notebook, message,
-  open_leaf, open_notebook, open_with_save, read_logbook, seal, ticks,
+  cell, chosen_call, click_cells, crosses, empty_leaf, first_answer, follow_hint, give_up_notebook,
+  message, miss_save, open_leaf, open_notebook, open_on_phone, open_unheard_pair, open_with_save,
+  read_logbook, seal, ticks,
 }
 import ./samples { answer, answer_cells, day, earlier_save, solved_save, tick }
 import ./sheet { Sheet }
@@ -42,10 +43,7 @@ test "a notebook that was solved unaided stays so, however it's played again" {
   for label in ["Undo", "Clear the grids", "Hint"] { tab.click(label) }
   tab.reload()
   expect ticks(tab).is_empty() and seal(tab) == "Solved unaided" and read_logbook(tab) == unaided
-  while not tab.is_disabled("Hint") {
-    for label in ["Hint", "Explain", "Write it in"] { tab.click(label) }
-  }
-
+  while not tab.is_disabled("Hint") { follow_hint(tab) }
   expect message(tab).ends_with("solved unaided.") and read_logbook(tab) == unaided
 }
 
@@ -188,10 +186,7 @@ test "the keys reach every row of a long list" {
 
 test "on a phone the logbook fits, and a tap opens a notebook" {
   (width, height) = each((340, 600), (740, 340))
-  tab = open_blank_tab()
-  tab.add_touch_screen()
-  tab.resize(width, height)
-  tab.visit("/")
+  tab = open_on_phone(width, height)
   tab.store(:local, "progress", earlier_save([
     (day(9998), answer(day(1))), (day(9999), answer(day(9999))),
   ]))
@@ -368,12 +363,12 @@ test "a tab that missed the giving up brings back neither the marks nor, unless 
     ("Hint", ["No. 1, 0 of 18 cords, 2 hints"]),
   )
 
-  (tab, other) = (open_tab("/"), open_tab("/", browser: "other"))
+  (tab, other) = open_unheard_pair()
   for target in ["Hint", "Close the hint", cell("red-1-1"), cell("blue-1-1")] { tab.click(target) }
   other.store(:local, "progress", tab.stored(:local, "progress"))
   other.click("Logbook")
   give_up_notebook(other, "Day 1")
-  tab.store(:local, "progress", other.stored(:local, "progress"), is_heard: false)
+  miss_save(tab, other)
   tab.click(step)
   expect read_logbook(tab)[1..] == rows
 }
@@ -394,10 +389,7 @@ test "giving up far down a long list keeps the place in it" {
 }
 
 test "on a phone a tap gives up a notebook, and the button cuts off nothing in its row" {
-  tab = open_blank_tab()
-  tab.add_touch_screen()
-  tab.resize(340, 600)
-  tab.visit("/")
+  tab = open_on_phone(340, 600)
   tab.store(:local, "progress", earlier_save([
     (day(9998), answer(day(1))), (day(9999), answer(day(9999))),
   ]))

@@ -1,6 +1,7 @@
 import test_tabs { becomes_true, css, open_tab, wait }
 import ./playing {
-  cell, chosen_call, click_cells, first_answer, message, open_notebook, open_with_save, ticks,
+  cell, chosen_call, click_cells, first_answer, follow_hint, message, open_notebook, open_with_save,
+  ticks,
 }
 import ./samples { answer, day, earlier_save, solved_save }
 
@@ -152,7 +153,7 @@ test "the hints alone solve the night shift" {
   set_time_limit(2m)
   tab = open_tab("/?shift=night&notebook=1")
   while not tab.is_disabled("Hint") {
-    for label in ["Hint", "Explain", "Write it in"] { tab.click(label) }
+    follow_hint(tab)
     expect not message(tab).starts_with("Crossed wires!")
   }
 

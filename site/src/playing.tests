@@ -1,5 +1,5 @@
 // Steps and readings that the page tests share.
-import test_tabs { BrowserTab, css, open_tab }
+import test_tabs { BrowserTab, css, open_blank_tab, open_tab }
 
 // Takes a cord as its panel, input and output, as in "red-6-4".
 pub fn cell(cord: Str) -> Text { css("#cell-{cord}") }
@@ -81,11 +81,30 @@ pub fn seal(tab: BrowserTab) -> Text? {
 }
 
 // Opens the page in a browser that has this saved already.
-pub fn open_with_save(saved: Str, address: Str = "/") -> BrowserTab {
-  tab = open_tab("/")
+pub fn open_with_save(saved: Str, address: Str = "/", browser: Str = "tab") -> BrowserTab {
+  tab = open_blank_tab(browser: browser)
   tab.store(:local, "progress", saved)
   tab.visit(address)
   tab
+}
+
+pub fn open_on_phone(width: Int, height: Int, address: Str = "/") -> BrowserTab {
+  tab = open_blank_tab()
+  tab.add_touch_screen()
+  tab.resize(width, height)
+  tab.visit(address)
+  tab
+}
+
+// Tabs of one browser hear of each other's saves at once. These two are kept in separate browsers,
+// so that neither hears of anything, and `miss_save` can carry a save across.
+pub fn open_unheard_pair(other_address: Str = "/") -> (BrowserTab, BrowserTab) {
+  (open_tab("/"), open_tab(other_address, browser: "other"))
+}
+
+// What `other` has saved is now in the storage of `tab`, which doesn't hear of it, as if frozen.
+pub fn miss_save(tab: BrowserTab, other: BrowserTab) {
+  tab.store(:local, "progress", other.stored(:local, "progress"), is_heard: false)
 }
 
 // The open logbook's totals, and then each of its rows, without the column of buttons.

@@ -1,7 +1,9 @@
 import test_tabs { css, open_tab }
 import ./play { Play }
-import ./playing { cell, chosen_call, click_cells, crosses, message, ticks }
-import ./samples { answer, cross, day, earlier_progress, tick }
+import ./playing {
+  cell, chosen_call, click_cells, crosses, message, miss_save, open_unheard_pair, ticks,
+}
+import ./samples { Grids, answer, cross, day, earlier_progress, sheet_of }
 
 test "a sheet is read back as it was kept, and only for its own notebook" (
   marks: List<Mark>,
@@ -16,7 +18,7 @@ test "a sheet is read back as it was kept, and only for its own notebook" (
 }
 
 // A round trip can't tell if the letters, their order or the keys change, and old saves with them.
-test "a game that the first version saved still opens, and keeps its letters" with test_tabs {
+test "a game that was saved before the logbook still opens, and keeps its letters" with test_tabs {
   red = ".o...." + "......" + "x....." + "......" + "......" + "......"
   blue = "......" + "..x..." + "......" + "......" + "......" + "......"
   green = "......" + "......" + "......" + "......" + "......" + "....o."
@@ -89,27 +91,17 @@ test "giving up doesn't let a notebook that has had a hint, or may have, be solv
   expect progress.record(day(3)).is_unaided()
 }
 
-type Grids = blank | one_tick | clashing_tick | one_cross | all_but_one | right
-type Step = write(Grids) | hint | give_up
+// A merge treats a wrong sheet like any other, so that's left out to draw more wins.
+type Drawn = Grids where it != :wrong
+type Step = write(Drawn) | hint | give_up
 type Steps = List<(Bool, Step)> where it.size <= 10
-
-fn sheet_of(grids: Grids) -> Sheet {
-  match grids {
-    :blank => Sheet.blank()
-    :one_tick => Sheet.of([tick(:red, 1, 1)])
-    :clashing_tick => Sheet.of([tick(:red, 1, 2), tick(:blue, 1, 1)])
-    :one_cross => Sheet.of([cross(:red, 1, 1)])
-    :all_but_one => Sheet.of(answer(day(1)).marks()[1..])
-    :right => answer(day(1))
-  }
-}
 
 // Takes a step in Day 1, in a tab that's showing what `seen` has.
 fn take_step(edit progress: Progress, step: Step, seen: Progress) {
   match step {
     :write(grids) => {
       var play = Play.resume(day(1), seen)
-      play.make_move(sheet_of(grids))
+      play.make_move(sheet_of(grids, 1))
       if play.sheet != seen.sheet(day(1)) { play.keep_in(edit progress) }
     }
     :hint => progress.count_hint(day(1))
@@ -122,11 +114,11 @@ fn state_of(progress: Progress) -> (Sheet, Record, Bool) {
 }
 
 test "one tab's unsaved steps and another's saved ones count in the order that they were taken" (
-  earlier: Grids,
+  earlier: Drawn,
   steps: Steps,
 ) {
   set_time_limit(2m)
-  var saved = earlier_progress([(day(1), sheet_of(earlier))])
+  var saved = earlier_progress([(day(1), sheet_of(earlier, 1))])
   var held = copy saved, in_order = copy saved
   for (is_saved, step) in steps {
     if not is_saved {
@@ -158,12 +150,12 @@ test "one tab's unsaved steps and another's saved ones count in the order that t
   }
 }
 
-test "notebooks that were given up are read as this version saved them" {
+test "a save names the notebooks that were given up under “given_up”" {
   progress = json.decode<Progress>(`{"records":{"day-1":{"hints":2}},"given_up":["day-1"]}`)
   expect progress.is_given_up(day(1)) and not progress.is_given_up(day(2))
 }
 
-test "records are read as this version saved them" {
+test "a saved record has “hints” if they were counted, and “solved” if it is" {
   progress = json.decode<Progress>(
     `{"records":{"day-1":{"hints":2,"solved":true},"day-2":{"solved":true},"day-3":{"hints":1}}}`
   )
@@ -193,9 +185,9 @@ test "two tabs share a sheet, and neither can undo the other's work" with test_t
 }
 
 test "a move in a tab that missed another's save keeps the marks of both" with test_tabs {
-  (tab, other) = (open_tab("/"), open_tab("/", browser: "other"))
+  (tab, other) = open_unheard_pair()
   click_cells(other, ["red-6-4", "blue-1-6"])
-  tab.store(:local, "progress", other.stored(:local, "progress"), is_heard: false)
+  miss_save(tab, other)
   tab.click(cell("green-4-1"))
   expect ticks(tab) == ["red-6-4", "blue-1-6", "green-4-1"] and tab.is_disabled("Undo")
   tab.reload()
@@ -215,14 +207,14 @@ test "every kind of move in such a tab changes only the cells that it touched" w
     (["Close the hint", "Hint", "Explain", "Rub it out"], ["green-6-6"]),
   )
 
-  (tab, other) = (open_tab("/"), open_tab("/", browser: "other"))
+  (tab, other) = open_unheard_pair()
   for target in [cell("green-6-6"), cell("green-5-5"), "Undo", "Hint", "Explain"] {
     tab.click(target)
   }
 
   click_cells(other, ["green-6-6", "blue-1-1"])
   other.right_click(cell("red-2-2"))
-  tab.store(:local, "progress", other.stored(:local, "progress"), is_heard: false)
+  miss_save(tab, other)
   for step in steps { tab.click(step) }
   expect ticks(tab) == expected and crosses(tab) == ["red-2-2"]
   tab.reload()

@@ -33,6 +33,21 @@ pub fn answer(edition: Edition) -> Sheet {
   Sheet.of(all_cords().filter(cord => solution.has(cord)).map(cord => Mark { cord, sign: :tick }))
 }
 
+// The sheets that a drawn move can lead to, in a notebook of the day shift. `wrong` is full too.
+pub type Grids = blank | one_tick | clashing_tick | one_cross | all_but_one | wrong | right
+
+pub fn sheet_of(grids: Grids, number: Number) -> Sheet {
+  match grids {
+    :blank => Sheet.blank()
+    :one_tick => Sheet.of([tick(:red, 1, 1)])
+    :clashing_tick => Sheet.of([tick(:red, 1, 2), tick(:blue, 1, 1)])
+    :one_cross => Sheet.of([cross(:red, 1, 1)])
+    :all_but_one => Sheet.of(answer(day(number)).marks()[1..])
+    :wrong => answer(day(number + 1))
+    :right => answer(day(number))
+  }
+}
+
 // A sheet as the version before the logbook wrote it.
 fn earlier_letters(sheet: Sheet) -> Text {
   all_cords()
@@ -44,7 +59,7 @@ fn earlier_letters(sheet: Sheet) -> Text {
     .join("")
 }
 
-// What that version would have saved of these games.
+// What the version before the logbook would have saved of these games.
 pub fn earlier_save(games: [(Edition, Sheet)]) -> Text {
   sheets = Map.of(games, ((it, sheet)) => ("{it.shift.name}-{it.number}", earlier_letters(sheet)))
   `{"recent":[],"sheets":` + json.encode(sheets) + "}"

@@ -1,8 +1,8 @@
 import json
-import test_tabs { BrowserTab, css, open_blank_tab, open_tab, wait }
+import test_tabs { BrowserTab, css, open_tab, wait }
 import ./playing {
-  cell, click_cells, crosses, empty_leaf, first_answer, give_up_notebook, message, notices,
-  open_notebook, open_with_save, read_logbook, seal, ticks,
+  cell, click_cells, crosses, empty_leaf, first_answer, give_up_notebook, message, miss_save,
+  notices, open_notebook, open_unheard_pair, open_with_save, read_logbook, seal, ticks,
 }
 import ./record { Record }
 import ./samples { answer, cross, day, earlier_progress, earlier_save, tick }
@@ -13,18 +13,10 @@ import ./wording { solved_phrase }
 
 with test_tabs
 
-// Opens a tab that has its own copy of the save, as one does that has yet to hear of another's.
-fn open_apart(saved: Str, address: Str) -> BrowserTab {
-  tab = open_blank_tab(browser: "other")
-  tab.store(:local, "progress", saved)
-  tab.visit(address)
-  tab
-}
-
 test "a tab that's checking earlier games doesn't erase a move or a hint that it hasn't heard of" {
   saved = earlier_save([(day(2), answer(day(2)))])
   tab = open_with_save(saved)
-  idle = open_apart(saved, "/?shift=night&notebook=1")
+  idle = open_with_save(saved, "/?shift=night&notebook=1", browser: "other")
   for target in ["Hint", cell("red-1-3")] { tab.click(target) }
   wait(1s)
   theirs = idle.stored(:local, "progress")
@@ -62,7 +54,7 @@ fn save_of(notebooks: [Kept]) -> Text {
 // A browser has no lock on its storage, so any write at all could land on another tab's.
 test "a tab that nobody touches never writes the save, whatever it finds or hears" (saves: Saves) {
   set_time_limit(3m)
-  idle = open_apart(save_of(saves[0]), "/")
+  idle = open_with_save(save_of(saves[0]))
   for index, notebooks in saves {
     saved = save_of(notebooks)
     if index > 0 { idle.store(:local, "progress", saved) }
@@ -176,12 +168,12 @@ test "where both changed a notebook, the other tab's saved marks go on top of th
 }
 
 test "a tab that couldn't save keeps another's work even if it never heard of it" {
-  (tab, other) = (open_tab("/"), open_tab("/?shift=day&notebook=2", browser: "other"))
+  (tab, other) = open_unheard_pair(other_address: "/?shift=day&notebook=2")
   tab.set_storage_full(true)
   tab.click(cell("green-5-5"))
   tab.set_storage_full(false)
   other.click(cell("green-6-6"))
-  tab.store(:local, "progress", other.stored(:local, "progress"), is_heard: false)
+  miss_save(tab, other)
   tab.click("Next notebook")
   expect ticks(tab) == ["green-6-6"]
   expect stored_in(tab).sheet(day(1)) == Sheet.of([tick(:green, 5, 5)])
@@ -227,7 +219,7 @@ test "the winning message says “Logged” exactly when the browser has that re
   set_time_limit(5m)
   var nearly = Progress()
   nearly.keep(day(1), Sheet.of(answer(day(1)).marks()[1..]))
-  tab = open_apart(json.encode(nearly), "/?shift=day&notebook=1")
+  tab = open_with_save(json.encode(nearly), "/?shift=day&notebook=1")
   tab.click("Turn the bell off")
   for step in steps {
     match step {
