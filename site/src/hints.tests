@@ -1,8 +1,5 @@
 import test_tabs { open_tab }
-import ./playing {
-  cell, click_cells, first_answer, follow_hint, message, miss_save, open_unheard_pair,
-  open_with_save, seal, ticks,
-}
+import ./playing { cell, click_cells, first_answer, follow_hint, message, open_with_save, seal }
 import ./samples { answer, day, earlier_save }
 
 with test_tabs
@@ -33,33 +30,6 @@ test "the hint that writes the last cord counts, and H on a solved game doesn't"
   follow_hint(tab)
   tab.press("h")
   expect message(tab).ends_with("solved with 1 hint.")
-}
-
-test "a tab that missed another's hint still counts it" {
-  (tab, other) = open_unheard_pair()
-  for each_tab in [tab, other] { click_cells(each_tab, first_answer[..17]) }
-  other.click("Hint")
-  miss_save(tab, other)
-  tab.click(cell(first_answer[17]))
-  expect seal(tab) == "Solved with 1 hint"
-}
-
-test "a tab that missed another's move gives a hint for the newest marks" {
-  (tab, other) = open_unheard_pair()
-  other.click(cell("red-6-4"))
-  miss_save(tab, other)
-  tab.click("Hint")
-  expect ticks(tab) == ["red-6-4"] and message(tab).starts_with("Hint. Look at call 2.")
-}
-
-test "a hint counts even while the browser can't save" {
-  tab = open_tab("/")
-  tab.set_storage_full(true)
-  tab.click("Hint")
-  tab.set_storage_full(false)
-  click_cells(tab, first_answer)
-  tab.reload()
-  expect seal(tab) == "Solved with 1 hint"
 }
 
 test "a game that was solved before the logbook has no count" {

@@ -1,8 +1,4 @@
-import test_tabs { css, open_tab }
 import ./play { Play }
-import ./playing {
-  cell, chosen_call, click_cells, crosses, message, miss_save, open_unheard_pair, ticks,
-}
 import ./samples { Grids, answer, cross, day, earlier_progress, sheet_of }
 
 test "a sheet is read back as it was kept, and only for its own notebook" (
@@ -15,27 +11,6 @@ test "a sheet is read back as it was kept, and only for its own notebook" (
   saved = json.decode<Progress>(json.encode(progress))
   expect saved.sheet(edition) == Sheet.of(marks)
   expect other == edition or saved.sheet(other) == Sheet.blank()
-}
-
-// A round trip can't tell if the letters, their order or the keys change, and old saves with them.
-test "a game that was saved before the logbook still opens, and keeps its letters" with test_tabs {
-  red = ".o...." + "......" + "x....." + "......" + "......" + "......"
-  blue = "......" + "..x..." + "......" + "......" + "......" + "......"
-  green = "......" + "......" + "......" + "......" + "......" + "....o."
-  saved = `{"recent":[{"shift":"night","number":12}],"sheets":{"night-12":"`
-    + "{red}{blue}{green}"
-    + `"}}`
-
-  tab = open_tab("/")
-  tab.store(:local, "progress", saved)
-  tab.reload()
-  expect tab.is_visible("No. 12")
-  expect ticks(tab) == ["red-1-2", "green-6-5"] and crosses(tab) == ["red-3-1", "blue-2-3"]
-  tab.click("Clear the grids")
-  expect tab.stored(:local, "progress") != saved
-  tab.click("Undo")
-  expect tab.stored(:local, "progress")
-    == saved.replace(`"}}`, `"},"records":{"night-12":{"solved":false}},"given_up":[]}`)
 }
 
 test "a record keeps the count as it stood when the notebook was first solved" {
@@ -162,87 +137,4 @@ test "a saved record has “hints” if they were counted, and “solved” if i
   expect progress.record(day(1)) == Record { hints: 2, is_solved: true }
   expect progress.record(day(2)) == Record { hints: none, is_solved: true }
   expect progress.record(day(3)) == Record { hints: 1 }
-}
-
-test "a reload keeps the marks, and goes to the first call that doesn't get through"
-    with test_tabs {
-  tab = open_tab("/")
-  click_cells(tab, ["red-6-4", "blue-1-6", "green-6-6"])
-  tab.click("Undo")
-  tab.right_click(cell("green-2-2"))
-  tab.reload()
-  expect ticks(tab) == ["red-6-4", "blue-1-6"] and crosses(tab) == ["green-2-2"]
-  expect chosen_call(tab) == "3."
-}
-
-test "two tabs share a sheet, and neither can undo the other's work" with test_tabs {
-  (first, second) = (open_tab("/"), open_tab("/"))
-  first.click(cell("red-6-4"))
-  first.click("Hint")
-  second.click(cell("blue-1-6"))
-  expect ticks(first) == ["red-6-4", "blue-1-6"] and ticks(second) == ticks(first)
-  expect first.is_disabled("Undo") and not message(first).starts_with("Hint.")
-}
-
-test "a move in a tab that missed another's save keeps the marks of both" with test_tabs {
-  (tab, other) = open_unheard_pair()
-  click_cells(other, ["red-6-4", "blue-1-6"])
-  miss_save(tab, other)
-  tab.click(cell("green-4-1"))
-  expect ticks(tab) == ["red-6-4", "blue-1-6", "green-4-1"] and tab.is_disabled("Undo")
-  tab.reload()
-  expect ticks(tab) == ["red-6-4", "blue-1-6", "green-4-1"]
-}
-
-test "every kind of move in such a tab changes only the cells that it touched" with test_tabs {
-  set_time_limit(2m)
-  (steps, expected) = each<(List<Text>, List<Text>)>(
-    ([cell("blue-1-1")], ["blue-1-1", "green-6-6"]),
-    ([cell("blue-1-2")], ["blue-1-2", "green-6-6"]),
-    (["Undo"], ["blue-1-1"]),
-    (["Redo"], ["blue-1-1", "green-5-5", "green-6-6"]),
-    (["Clear the grids"], ["blue-1-1"]),
-    (["Rub it out"], ["blue-1-1"]),
-    // Counting a hint takes in the other tab's marks, and blue 1→1 is then the first mistake.
-    (["Close the hint", "Hint", "Explain", "Rub it out"], ["green-6-6"]),
-  )
-
-  (tab, other) = open_unheard_pair()
-  for target in [cell("green-6-6"), cell("green-5-5"), "Undo", "Hint", "Explain"] {
-    tab.click(target)
-  }
-
-  click_cells(other, ["green-6-6", "blue-1-1"])
-  other.right_click(cell("red-2-2"))
-  miss_save(tab, other)
-  for step in steps { tab.click(step) }
-  expect ticks(tab) == expected and crosses(tab) == ["red-2-2"]
-  tab.reload()
-  expect ticks(tab) == expected and crosses(tab) == ["red-2-2"]
-}
-
-test "damaged storage doesn't stop the game" with test_tabs {
-  tab = open_tab("/")
-  tab.store(
-    :local,
-    "progress",
-    each("nonsense", `{"sheets":{"day-1":"é?"}}`, `{"recent":[{"shift":"day","number":0}]}`),
-  )
-  tab.reload()
-  tab.click(cell("red-6-4"))
-  expect ticks(tab) == ["red-6-4"]
-}
-
-test "the game goes on when the browser can't save" with test_tabs {
-  tab = open_tab("/")
-  tab.set_storage_full(true)
-  click_cells(tab, ["red-6-4", "blue-1-6"])
-  expect tab.texts(css(".tally")) == ["2 of 15 get through"]
-}
-
-test "a reload keeps a mark that was redone" with test_tabs {
-  tab = open_tab("/")
-  for target in [cell("green-6-6"), "Undo", "Redo"] { tab.click(target) }
-  tab.reload()
-  expect ticks(tab) == ["green-6-6"]
 }

@@ -1,17 +1,138 @@
+// Page tests of reloads, damaged saves and several tabs. Saves that fail are in full_storage.tests.
 import json
-import test_tabs { BrowserTab, css, open_tab, wait }
+import test_tabs { becomes_true, css, open_tab, wait }
 import ./playing {
-  cell, click_cells, crosses, empty_leaf, first_answer, give_up_notebook, message, miss_save,
-  notices, open_notebook, open_unheard_pair, open_with_save, read_logbook, seal, ticks,
+  cell, chosen_call, click_cells, crosses, first_answer, message, miss_save, notices,
+  open_unheard_pair, open_with_save, read_logbook, seal, ticks,
 }
-import ./record { Record }
-import ./samples { answer, cross, day, earlier_progress, earlier_save, tick }
-import ./setter { Edition, Number }
+import ./samples { answer, day, earlier_progress, earlier_save, tick }
+import ./setter { Edition }
 import ./sheet { Sheet }
 import ./wiring { Panel, sockets }
-import ./wording { solved_phrase }
 
 with test_tabs
+
+test "a reload keeps the marks, and goes to the first call that doesn't get through" {
+  tab = open_tab("/")
+  click_cells(tab, ["red-6-4", "blue-1-6", "green-6-6"])
+  tab.click("Undo")
+  tab.right_click(cell("green-2-2"))
+  tab.reload()
+  expect ticks(tab) == ["red-6-4", "blue-1-6"] and crosses(tab) == ["green-2-2"]
+  expect chosen_call(tab) == "3."
+}
+
+test "a reload keeps a mark that was redone" {
+  tab = open_tab("/")
+  for target in [cell("green-6-6"), "Undo", "Redo"] { tab.click(target) }
+  tab.reload()
+  expect ticks(tab) == ["green-6-6"]
+}
+
+// A round trip can't tell if the letters, their order or the keys change, and old saves with them.
+test "a game that was saved before the logbook still opens, and keeps its letters" {
+  red = ".o...." + "......" + "x....." + "......" + "......" + "......"
+  blue = "......" + "..x..." + "......" + "......" + "......" + "......"
+  green = "......" + "......" + "......" + "......" + "......" + "....o."
+  saved = `{"recent":[{"shift":"night","number":12}],"sheets":{"night-12":"`
+    + "{red}{blue}{green}"
+    + `"}}`
+
+  tab = open_tab("/")
+  tab.store(:local, "progress", saved)
+  tab.reload()
+  expect tab.is_visible("No. 12")
+  expect ticks(tab) == ["red-1-2", "green-6-5"] and crosses(tab) == ["red-3-1", "blue-2-3"]
+  tab.click("Clear the grids")
+  expect tab.stored(:local, "progress") != saved
+  tab.click("Undo")
+  expect tab.stored(:local, "progress")
+    == saved.replace(`"}}`, `"},"records":{"night-12":{"solved":false}},"given_up":[]}`)
+}
+
+test "damaged storage doesn't stop the game" {
+  tab = open_tab("/")
+  tab.store(
+    :local,
+    "progress",
+    each("nonsense", `{"sheets":{"day-1":"é?"}}`, `{"recent":[{"shift":"day","number":0}]}`),
+  )
+  tab.reload()
+  tab.click(cell("red-6-4"))
+  expect ticks(tab) == ["red-6-4"]
+}
+
+test "a save that can't be read is left until the next move, which keeps a copy of it" {
+  tab = open_with_save("nonsense")
+  expect ticks(tab).is_empty() and crosses(tab).is_empty() and notices(tab).is_empty()
+  expect tab.stored(:local, "progress") == "nonsense"
+  tab.click(cell("red-6-4"))
+  tab.reload()
+  expect ticks(tab) == ["red-6-4"] and tab.stored(:local, "progress.unread") == "nonsense"
+}
+
+test "two tabs share a sheet, and neither can undo the other's work" {
+  (first, second) = (open_tab("/"), open_tab("/"))
+  first.click(cell("red-6-4"))
+  first.click("Hint")
+  second.click(cell("blue-1-6"))
+  expect ticks(first) == ["red-6-4", "blue-1-6"] and ticks(second) == ticks(first)
+  expect first.is_disabled("Undo") and not message(first).starts_with("Hint.")
+}
+
+test "a move in a tab that missed another's save keeps the marks of both" {
+  (tab, other) = open_unheard_pair()
+  click_cells(other, ["red-6-4", "blue-1-6"])
+  miss_save(tab, other)
+  tab.click(cell("green-4-1"))
+  expect ticks(tab) == ["red-6-4", "blue-1-6", "green-4-1"] and tab.is_disabled("Undo")
+  tab.reload()
+  expect ticks(tab) == ["red-6-4", "blue-1-6", "green-4-1"]
+}
+
+test "every kind of move in such a tab changes only the cells that it touched" {
+  set_time_limit(2m)
+  (steps, expected) = each<(List<Text>, List<Text>)>(
+    ([cell("blue-1-1")], ["blue-1-1", "green-6-6"]),
+    ([cell("blue-1-2")], ["blue-1-2", "green-6-6"]),
+    (["Undo"], ["blue-1-1"]),
+    (["Redo"], ["blue-1-1", "green-5-5", "green-6-6"]),
+    (["Clear the grids"], ["blue-1-1"]),
+    (["Rub it out"], ["blue-1-1"]),
+    // Counting a hint takes in the other tab's marks, and blue 1→1 is then the first mistake.
+    (["Close the hint", "Hint", "Explain", "Rub it out"], ["green-6-6"]),
+  )
+
+  (tab, other) = open_unheard_pair()
+  for target in [cell("green-6-6"), cell("green-5-5"), "Undo", "Hint", "Explain"] {
+    tab.click(target)
+  }
+
+  click_cells(other, ["green-6-6", "blue-1-1"])
+  other.right_click(cell("red-2-2"))
+  miss_save(tab, other)
+  for step in steps { tab.click(step) }
+  expect ticks(tab) == expected and crosses(tab) == ["red-2-2"]
+  tab.reload()
+  expect ticks(tab) == expected and crosses(tab) == ["red-2-2"]
+}
+
+test "a tab that missed another's hint still counts it" {
+  (tab, other) = open_unheard_pair()
+  for each_tab in [tab, other] { click_cells(each_tab, first_answer[..17]) }
+  other.click("Hint")
+  miss_save(tab, other)
+  tab.click(cell(first_answer[17]))
+  expect seal(tab) == "Solved with 1 hint"
+}
+
+test "a tab that missed another's move gives a hint for the newest marks" {
+  (tab, other) = open_unheard_pair()
+  other.click(cell("red-6-4"))
+  miss_save(tab, other)
+  tab.click("Hint")
+  expect ticks(tab) == ["red-6-4"] and message(tab).starts_with("Hint. Look at call 2.")
+}
 
 test "a tab that's checking earlier games doesn't erase a move or a hint that it hasn't heard of" {
   saved = earlier_save([(day(2), answer(day(2)))])
@@ -65,244 +186,6 @@ test "a tab that nobody touches never writes the save, whatever it finds or hear
   }
 }
 
-test "once there's room, a tab saves the moves that it couldn't, and keeps another tab's" {
-  set_time_limit(2m)
-  (tab, other) = (open_tab("/?shift=day&notebook=1"), open_tab("/?shift=night&notebook=7"))
-  early: List<Text> = ["red-1-3", "red-2-1", "red-3-2"]
-  tab.set_storage_full(true)
-  click_cells(tab, early)
-  tab.click("Dismiss")
-  tab.set_storage_full(false)
-  other.click(cell("red-1-1"))
-  click_cells(tab, first_answer.filter(it => not early.has(it)))
-  for each_tab in [tab, other] { each_tab.reload() }
-  expect ticks(tab).size == 18 and seal(tab) == "Solved unaided" and ticks(other) == ["red-1-1"]
-}
-
-test "once there's room, a tab saves the hint and the giving up that it couldn't" {
-  set_time_limit(2m)
-  tab = open_tab("/?shift=day&notebook=2")
-  tab.click(cell("red-1-1"))
-  tab.visit("/?shift=day&notebook=1")
-  other = open_tab("/?shift=night&notebook=7")
-  tab.set_storage_full(true)
-  for label in ["Hint", "Dismiss", "Logbook"] { tab.click(label) }
-  give_up_notebook(tab, "Day 2")
-  tab.click("Close the logbook")
-  tab.set_storage_full(false)
-  other.click(cell("red-1-1"))
-  tab.click(cell("red-6-4"))
-  for each_tab in [tab, other] { each_tab.reload() }
-  expect read_logbook(tab)[1..] == ["No. 1, 1 of 18 cords, 1 hint"] and ticks(other) == ["red-1-1"]
-}
-
-type Step = cross(Bool) | hint | turn_page | fill_storage | make_room | other_tab_moves
-type Steps = List<Step> where it.size <= 10
-
-fn stored_in(tab: BrowserTab) -> Progress {
-  json.try_decode<Progress>(tab.stored(:local, "progress") else "\{}") else panic("a bad save")
-}
-
-// Saves what a tab would that has the night shift open, and asks for a hint there.
-fn save_in_other_tab(tab: BrowserTab, number: Number) {
-  var saved = stored_in(tab)
-  saved.count_hint(Edition { shift: :night, number })
-  tab.store(:local, "progress", json.encode(saved))
-}
-
-test "whenever storage was full, the same is saved in the end as if it never had been" (
-  steps: Steps,
-) {
-  set_time_limit(5m)
-  tab = open_tab("/")
-  var at = 0, is_full = false, others = 0
-  var hints = [0, 0], crossed = [[false; 2]; 2]
-  for step in steps + [:make_room, :cross(true)] {
-    match step {
-      :cross(is_first) => {
-        row = if is_first { 0 } else { 1 }
-        tab.right_click(cell("green-{row + 1}-1"))
-        crossed[at][row] = not crossed[at][row]
-      }
-      :hint => {
-        for label in ["Hint", "Close the hint"] { tab.click(label) }
-        hints[at] += 1
-      }
-      :turn_page => {
-        tab.click(if at == 0 { "Next notebook" } else { "Previous notebook" })
-        at = 1 - at
-      }
-      :fill_storage | :make_room => {
-        is_full = step == :fill_storage
-        tab.set_storage_full(is_full)
-      }
-      :other_tab_moves => if not is_full {
-        others += 1
-        save_in_other_tab(tab, others)
-      }
-    }
-  }
-
-  saved = stored_in(tab)
-  for index, rows in crossed {
-    marks = [0, 1].filter(row => rows[row]).map(row => cross(:green, row + 1, 1))
-    expect saved.sheet(day(index + 1)) == Sheet.of(marks)
-    expect saved.record(day(index + 1)) == Record { hints: hints[index] }
-  }
-
-  for number in 1..=others {
-    expect saved.record(Edition { shift: :night, number }).hints == 1
-  }
-}
-
-test "where both changed a notebook, the other tab's saved marks go on top of the unsaved ones" {
-  (tab, other) = (open_tab("/"), open_tab("/"))
-  tab.set_storage_full(true)
-  for target in [cell("green-5-5"), cell("green-6-6"), "Hint"] { tab.click(target) }
-  tab.set_storage_full(false)
-  for target in [cell("green-6-1"), "Hint"] { other.click(target) }
-  expect ticks(tab) == ["green-5-5", "green-6-1"] and ticks(other) == ["green-6-1"]
-  tab.click(cell("green-1-2"))
-  expect ticks(other) == ["green-1-2", "green-5-5", "green-6-1"]
-  expect stored_in(tab).record(day(1)) == Record { hints: 2 }
-}
-
-test "a tab that couldn't save keeps another's work even if it never heard of it" {
-  (tab, other) = open_unheard_pair(other_address: "/?shift=day&notebook=2")
-  tab.set_storage_full(true)
-  tab.click(cell("green-5-5"))
-  tab.set_storage_full(false)
-  other.click(cell("green-6-6"))
-  miss_save(tab, other)
-  tab.click("Next notebook")
-  expect ticks(tab) == ["green-6-6"]
-  expect stored_in(tab).sheet(day(1)) == Sheet.of([tick(:green, 5, 5)])
-}
-
-test "a tab that couldn't save writes nothing until it's touched, and survives losing the save" {
-  tab = open_tab("/")
-  for target in ["Hint", cell("green-5-5")] { tab.click(target) }
-  tab.set_storage_full(true)
-  tab.click(cell("green-6-6"))
-  tab.set_storage_full(false)
-  text = each<Text?>(none, "nonsense")
-  tab.store(:local, "progress", text)
-  wait(1m)
-  expect tab.stored(:local, "progress") == text
-  tab.click(cell("green-1-1"))
-  tab.reload()
-  expect ticks(tab) == ["green-1-1", "green-5-5", "green-6-6"]
-  expect stored_in(tab).record(day(1)) == Record { hints: 1 }
-}
-
-const mapped = "The switchboard is mapped! You’ve found all eighteen cords, and no other wiring fits these 15 calls."
-
-test "a win that couldn't be saved says so, until it has been" {
-  set_time_limit(2m)
-  tab = open_tab("/")
-  tab.set_storage_full(true)
-  click_cells(tab, first_answer)
-  tab.click("Dismiss")
-  expect message(tab) == "{mapped} Solved unaided, but that couldn’t be saved on this device."
-  expect read_logbook(tab)[1..] == ["No. 1, Solved, not saved, unaided"]
-  tab.set_storage_full(false)
-  for label in ["Undo", "Redo"] { tab.click(label) }
-  expect message(tab) == "{mapped} Logged as solved unaided."
-  tab.reload()
-  expect read_logbook(tab) == ["1 solved, 1 unaided, 0 begun", "No. 1, Solved, unaided"]
-}
-
-type Ending = last_cord | hint | come_back | reload | fill_storage | make_room | other_tab_solves
-type Endings = List<Ending> where it.size <= 10
-
-test "the winning message says “Logged” exactly when the browser has that record" (steps: Endings) {
-  set_time_limit(5m)
-  var nearly = Progress()
-  nearly.keep(day(1), Sheet.of(answer(day(1)).marks()[1..]))
-  tab = open_with_save(json.encode(nearly), "/?shift=day&notebook=1")
-  tab.click("Turn the bell off")
-  for step in steps {
-    match step {
-      :last_cord => tab.click(cell("red-1-3"))
-      :hint => tab.press_in("Logbook", "h")
-      :come_back => for label in ["Next notebook", "Previous notebook"] { tab.click(label) }
-      :reload => tab.reload()
-      :fill_storage | :make_room => tab.set_storage_full(step == :fill_storage)
-      :other_tab_solves => {
-        var saved = stored_in(tab)
-        saved.keep(day(1), answer(day(1)))
-        tab.store(:local, "progress", json.encode(saved))
-      }
-    }
-
-    record = stored_in(tab).record(day(1))
-    if tab.count(css("#cell-red-1-3[data-look=ticked]")) == 0 {
-      expect not message(tab).contains("Logged")
-    } else if record.is_solved {
-      expect message(tab) == "{mapped} Logged as solved {solved_phrase(record)}."
-    } else {
-      expect message(tab).starts_with("{mapped} Solved ")
-        and message(tab).ends_with(", but that couldn’t be saved on this device.")
-    }
-  }
-}
-
-test "two tabs that both couldn't save end with the work of both, in the order that they saved" {
-  (first, second) = (open_tab("/"), open_tab("/"))
-  for tab in [first, second] { tab.set_storage_full(true) }
-  click_cells(first, ["red-1-1", "blue-1-1"])
-  second.click(cell("red-1-2"))
-  for tab in [first, second] { tab.set_storage_full(false) }
-  second.click(cell("green-1-1"))
-  first.click(cell("green-2-2"))
-  for tab in [first, second] {
-    tab.reload()
-    expect ticks(tab) == ["red-1-2", "blue-1-1", "green-1-1", "green-2-2"]
-    expect crosses(tab).is_empty()
-  }
-}
-
-test "another tab's giving up rubs out the unsaved marks, and keeps the count of hints" {
-  set_time_limit(2m)
-  (tab, other) = (open_tab("/"), open_tab("/"))
-  for label in ["Hint", "Close the hint"] { tab.click(label) }
-  tab.set_storage_full(true)
-  click_cells(tab, ["red-1-1", "blue-1-1"])
-  tab.set_storage_full(false)
-  other.click("Logbook")
-  give_up_notebook(other, "Day 1")
-  expect ticks(tab).is_empty() and crosses(tab).is_empty() and tab.is_disabled("Undo")
-  expect read_logbook(tab) == empty_leaf
-  tab.click(cell("green-1-1"))
-  tab.reload()
-  expect ticks(tab) == ["green-1-1"] and read_logbook(tab)[1..] == ["No. 1, 1 of 18 cords, 1 hint"]
-}
-
-test "an unsaved win has its sign and is in the totals, and going on to the next saves it" {
-  set_time_limit(2m)
-  tab = open_tab("/")
-  tab.set_storage_full(true)
-  click_cells(tab, first_answer)
-  expect seal(tab) == "Solved unaided"
-  expect read_logbook(tab) == ["1 solved, 1 unaided, 0 begun", "No. 1, Solved, not saved, unaided"]
-  tab.set_storage_full(false)
-  tab.click("Play No. 2")
-  tab.visit("/")
-  expect open_notebook(tab) == "Day No. 2" and read_logbook(tab)[1..] == ["No. 1, Solved, unaided"]
-}
-
-test "a hint that couldn't be saved isn't counted if another tab solves the notebook first" {
-  set_time_limit(2m)
-  (tab, other) = (open_tab("/"), open_tab("/"))
-  tab.set_storage_full(true)
-  tab.click("Hint")
-  tab.set_storage_full(false)
-  click_cells(other, first_answer)
-  for each_tab in [tab, other] {
-    expect message(each_tab) == "{mapped} Logged as solved unaided."
-  }
-}
-
 test "earlier games are checked once, and again without a notice if the verdicts can't be read" {
   set_time_limit(2m)
   straight_across = Sheet.of(Panel.all.flat_map(panel => sockets.map(it => tick(panel, it, it))))
@@ -321,11 +204,17 @@ test "earlier games are checked once, and again without a notice if the verdicts
   }
 }
 
-test "a save that can't be read is left until the next move, which keeps a copy of it" {
-  tab = open_with_save("nonsense")
-  expect ticks(tab).is_empty() and crosses(tab).is_empty() and notices(tab).is_empty()
-  expect tab.stored(:local, "progress") == "nonsense"
-  tab.click(cell("red-6-4"))
-  tab.reload()
-  expect ticks(tab) == ["red-6-4"] and tab.stored(:local, "progress.unread") == "nonsense"
+test "earlier games are checked even if the browser can't save" {
+  set_time_limit(2m)
+  tab = open_with_save(`{}`)
+  tab.click("Logbook")
+  tab.store(
+    :local,
+    "progress",
+    earlier_save(List.filled_by(160, it => (day(it + 1), answer(day(it + 1))))),
+  )
+  tab.set_storage_full(true)
+  expect tab.has_text(css(".logbook"), "earlier games, which will be listed in a moment.")
+  expect becomes_true(5s, () => tab.texts(css(".totals dd")) == ["160", "0", "0"])
+  expect not tab.has_text(css(".logbook"), "which will be listed in a moment.")
 }
