@@ -3,13 +3,12 @@
 import sys
 
 from chromium import browser_and_site, element
+from switchboard import FIRST_ANSWER
 
 # This is what Chromium does when a site's cookies and data are blocked.
 BLOCK = """for (const name of ['localStorage', 'sessionStorage']) Object.defineProperty(window, name, {
   get() { throw new DOMException('Access is denied for this document.', 'SecurityError') }
 })"""
-
-ANSWER = {"red": "312654", "blue": "652431", "green": "456123"}
 
 
 def main():
@@ -18,11 +17,10 @@ def main():
         browser.ask("Page.enable")
         browser.ask("Page.addScriptToEvaluateOnNewDocument", source=BLOCK)
         browser.visit(origin)
-        for panel, outputs in ANSWER.items():
-            for socket, output in enumerate(outputs, 1):
-                browser.act(f"#cell-{panel}-{socket}-{output}", "click()")
+        for cord in FIRST_ANSWER:
+            browser.act(f"#cell-{cord}", "click()")
         message = browser.evaluate(f"{element('.message p')}.textContent")
-        browser.close_tab()
+        browser.close_all_tabs()
     if not message.endswith("calls. Solved unaided, but that couldn’t be saved on this device."):
         sys.exit(f"The winning message was: {message}")
 

@@ -6,11 +6,12 @@ Page tests can't compare pictures, so this drives Chromium itself, through its d
 import functools, itertools, sys
 
 from chromium import browser_and_site, element
+from switchboard import HINT_BUTTON
 
 # In the first notebook, call 1 needs just this cord.
 CELL = "#cell-red-6-4"
 TICK, CROSS = ("click", CELL), ("contextmenu", CELL)
-EXPLAINED_HINT = [("click", ".tools > button:last-child")] * 2
+EXPLAINED_HINT = [("click", HINT_BUTTON)] * 2
 ANOTHER_CALL = ("click", "#call-2")
 
 # The steps that bring the cell to each state from a blank sheet.
@@ -45,7 +46,7 @@ def pictures_of(browser, origin, forced_colors, steps):
     plain = photograph(browser)
     browser.act(CELL, "focus({focusVisible: true})")
     focused = photograph(browser)
-    browser.close_tab()
+    browser.close_all_tabs()
     return plain, focused
 
 

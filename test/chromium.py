@@ -47,13 +47,14 @@ class Browser:
             self.evaluate("new Promise(requestAnimationFrame)")
 
     def open_afresh(self, origin, forced_colors="none"):
-        """Opens the page in a new tab that has no saved marks, and no animations."""
+        """Opens the page in a new tab that has no saved marks, and no animations. Gives the tab."""
         self.context = self.ask("Target.createBrowserContext")
-        self.open_tab(forced_colors)
+        tab = self.open_tab(forced_colors)
         self.visit(origin)
+        return tab
 
     def open_tab(self, forced_colors="none"):
-        """Opens a blank tab beside the last, and turns to it. Set `session` to turn back."""
+        """Opens a blank tab beside the last, and turns to it. Gives the tab, for `turn_to`."""
         self.session = {}
         target = self.ask("Target.createTarget", url="about:blank", newWindow=True, **self.context)
         self.session = self.ask("Target.attachToTarget", flatten=True, **target)
@@ -65,6 +66,10 @@ class Browser:
         ]
         self.ask("Emulation.setEmulatedMedia", features=media)
         return self.session
+
+    def turn_to(self, tab):
+        """Sends all that follows to this tab."""
+        self.session = tab
 
     def resize(self, width, height):
         window = {"width": width, "height": height, "deviceScaleFactor": 1, "mobile": False}
@@ -85,7 +90,8 @@ class Browser:
             time.sleep(0.05)
         sys.exit("The page didn't load.")
 
-    def close_tab(self):
+    def close_all_tabs(self):
+        """Closes every tab since `open_afresh`, and drops what they saved."""
         self.session = {}
         self.ask("Target.disposeBrowserContext", **self.context)
 

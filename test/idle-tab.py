@@ -6,15 +6,14 @@ In a page test, tabs hear of each other's saves at once. In Chromium they're a m
 import json, sys, time
 
 from chromium import browser_and_site, element
+from switchboard import HINT_BUTTON, STRAIGHT_ACROSS, TOTALS
 
-STRAIGHT_ACROSS = ("o......" * 5 + "o") * 3
 SHEETS = {f"evening-{number}": STRAIGHT_ACROSS for number in range(1, 3001)}
 SAVE = json.dumps({"recent": [], "sheets": {**SHEETS, "day-2": "o......o......o".ljust(108, ".")}})
 
 LOGBOOK, EVENING = "[aria-label=Logbook]", "[role=tab]:nth-child(2)"
 ROWS = """[...document.querySelectorAll('.entries tr:has(.row-link) td:not(:last-child)')]
   .map(it => it.textContent).join(', ')"""
-TOTALS = "[...document.querySelectorAll('.totals dd')].map(it => it.textContent).join(' ')"
 
 
 def wait_until(browser, condition):
@@ -31,14 +30,18 @@ def click(browser, selector):
 
 
 def faults(browser, origin):
-    browser.open_afresh(origin)
+    idle_tab = browser.open_afresh(origin)
     browser.evaluate(f"localStorage.setItem('progress', {json.dumps(SAVE)})")
-    tabs = {"night": browser.session, "day": browser.open_tab()}
-    for shift, browser.session in tabs.items():
+    tabs = {"night": idle_tab, "day": browser.open_tab()}
+
+    # Both load at once, as when a browser restores a session.
+    for shift, tab in tabs.items():
+        browser.turn_to(tab)
         browser.set_out_for(f"{origin}/?shift={shift}&notebook=1")
+    browser.turn_to(tabs["day"])
     browser.wait_for_page()
 
-    click(browser, ".tools > button:last-child")
+    click(browser, HINT_BUTTON)
     for cord in ["1-3", "2-1", "3-2", "4-6", "5-5"]:
         click(browser, f"#cell-red-{cord}")
         time.sleep(0.6)
@@ -46,7 +49,8 @@ def faults(browser, origin):
         click(browser, selector)
     wait_until(browser, f"{TOTALS} == '0 0 3,000'")
 
-    for shift, browser.session in tabs.items():
+    for shift, tab in tabs.items():
+        browser.turn_to(tab)
         browser.visit(f"{origin}/?shift={shift}&notebook=1")
         for selector in [LOGBOOK, EVENING]:
             click(browser, selector)
@@ -56,7 +60,7 @@ def faults(browser, origin):
         wait_until(browser, f"{TOTALS} != '0 0 3,000'")
         if (rows := browser.evaluate(ROWS)) != "No. 1, 5 of 18 cords, 1 hint":
             yield f"In the {shift} tab, the day shift listed: {rows}"
-    browser.close_tab()
+    browser.close_all_tabs()
 
 
 def main():

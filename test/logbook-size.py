@@ -3,9 +3,8 @@
 import json, sys, time
 
 from chromium import browser_and_site, element
+from switchboard import STRAIGHT_ACROSS, TOTALS
 
-# Every cord runs straight across, which is never the answer, but takes as long to check as one.
-FULL = ("o......" * 5 + "o") * 3
 TWO_TICKS = "o......o".ljust(108, ".")
 
 # Gives the milliseconds from the click to the frame after the one that drew the logbook.
@@ -16,8 +15,6 @@ OPEN_LOGBOOK = f"""(async () => {{
   await new Promise(requestAnimationFrame)
   return performance.now() - start
 }})()"""
-
-TOTALS = "[...document.querySelectorAll('.totals dd')].map(it => it.textContent).join(' ')"
 
 # Gives up the first row, and gives the milliseconds from confirming until the totals have changed.
 GIVE_UP = f"""(async () => {{
@@ -40,9 +37,9 @@ def save(shifts, count, letters, record=None):
 # Each save, with the solved, unaided and begun notebooks that the day shift should show.
 SAVES = {
     "3,000 begun before the logbook": (save(["day"], 3000, TWO_TICKS), "0 0 3,000"),
-    "3,000 full before the logbook": (save(["day"], 3000, FULL), "0 0 3,000"),
+    "3,000 full before the logbook": (save(["day"], 3000, STRAIGHT_ACROSS), "0 0 3,000"),
     "all 29,997 solved": (
-        save(["day", "evening", "night"], 9999, FULL, {"hints": 12, "solved": True}),
+        save(["day", "evening", "night"], 9999, STRAIGHT_ACROSS, {"hints": 12, "solved": True}),
         "9,999 0 0",
     ),
 }
@@ -74,7 +71,7 @@ def faults(browser, origin, saved, totals):
         print(f"Giving up took {times} ms.")
         if min(times) > 1000:
             yield f"giving up took {min(times)} ms"
-    browser.close_tab()
+    browser.close_all_tabs()
 
 
 def main():

@@ -6,6 +6,7 @@ It asks Chromium what's on top at each point, which a page test can't.
 import collections, json, random, sys
 
 from chromium import browser_and_site, element
+from switchboard import FIRST_ANSWER, HINT_BUTTON
 
 # Both sides of each size at which the layout changes, and then some that are drawn by lot.
 EDGES = [(width, height) for width in (320, 640, 641, 1120, 1121) for height in (320, 575, 576)]
@@ -13,15 +14,13 @@ EDGES += [(1121, 544), (1121, 545), (1121, 660)]
 LOT = random.Random(1)
 DRAWN = [(LOT.randint(320, 1400), LOT.randint(320, 800)) for _ in range(6)]
 
-DAY_ANSWER = {"red": "312654", "blue": "652431", "green": "456123"}
-CORDS = [f"{panel}-{at}-{to}" for panel, tos in DAY_ANSWER.items() for at, to in enumerate(tos, 1)]
-
 
 def ticks(*cords):
     return [("click", f"#cell-{cord}") for cord in cords]
 
 
-FOLLOW_HINT = [("click", ".tools > button:last-child")] + [("click", ".actions button")] * 2
+SOLVE = ticks(*FIRST_ANSWER)
+FOLLOW_HINT = [("click", HINT_BUTTON)] + [("click", ".actions button")] * 2
 LONG_ALARM = [*ticks("blue-1-3", "green-4-2"), ("click", "#call-12")]
 LONG_ALARM += [("contextmenu", f"#cell-red-1-{output}") for output in range(1, 6)]
 ALARM, HINT, WIN = "Crossed wires!", "Hint.", "The switchboard is mapped!"
@@ -33,8 +32,8 @@ SCENES = {
     "a long contradiction": Scene("night", 1, LONG_ALARM, "red-1-6", "right", "", ALARM, False),
     "a hint and full storage": Scene("day", 1, [], "blue-3-3", "left", "th", HINT, True),
     "a long hint": Scene("night", 2, FOLLOW_HINT * 2, "green-6-6", "left", "thh", HINT, False),
-    "a win": Scene("day", 1, ticks(*CORDS[:-1]), CORDS[-1], "left", "", WIN, False),
-    "a win and full storage": Scene("day", 1, ticks(*CORDS[1:]), CORDS[0], "left", "", WIN, True),
+    "a win": Scene("day", 1, SOLVE[:-1], FIRST_ANSWER[-1], "left", "", WIN, False),
+    "a win and full storage": Scene("day", 1, SOLVE[1:], FIRST_ANSWER[0], "left", "", WIN, True),
 }
 
 HELPERS = """
@@ -121,7 +120,7 @@ def main():
                 for is_far, edge in [(False, "bottom"), (True, "top")]:
                     where = f"At {width}×{height}, with {name} and the cell at the {edge}"
                     found += [f"{where}, {fault}." for fault in faults(browser, scene, is_far)]
-            browser.close_tab()
+            browser.close_all_tabs()
     sys.exit("\n".join(found) or 0)
 
 
