@@ -2,10 +2,11 @@
 // player left off.
 import json { Json }
 import ./checks { Checks }
+import ./letters { decode, encode, has_every_cord }
 import ./record { Record }
 import ./setter { Edition, Shift, last_number, set_puzzle }
-import ./sheet { Mark, Sheet, Sign }
-import ./wiring { Cord, all_cords, cord_total }
+import ./sheet { Sheet }
+import ./wiring { Cord }
 
 pub type Progress {
   // The notebook that was last open in each shift, with the latest at the end.
@@ -265,8 +266,7 @@ pub fn Progress.is_any_awaiting_check(self) -> Bool {
 
 fn Progress.awaits_check_at(self, key: Str) -> Bool {
   if @records.has(key) { return false }
-  letters = @sheets.get(key) else return false
-  letters.bytes.count(it => it == letter_for(:tick)) >= cord_total
+  has_every_cord(@sheets.get(key) else return false)
 }
 
 pub fn Progress.awaiting_check(self, at_most: Size) -> List<Edition> {
@@ -337,50 +337,3 @@ fn is_answer(edition: Edition, sheet: Sheet) -> Bool {
 }
 
 fn key_for(edition: Edition) -> Text { "{edition.shift.name}-{edition.number}" }
-
-// A sheet takes one letter for each cell, so that thousands of them fit in a browser's storage.
-table letter_for(sign: Sign?) -> u8 {
-  some(:tick)  => 'o'
-  some(:cross) => 'x'
-  none         => '.'
-}
-
-spec fn stands_for(letters: [u8], sheet: Sheet) -> Bool {
-  letters == all_cords().map(cord => letter_for(sheet.sign_at(cord)))
-}
-
-fn encode(sheet: Sheet) -> Text {
-  claim stands_for(result, sheet)
-
-  var letters = ""
-  for cord in all_cords() { letters.push(letter_for(sheet.sign_at(cord))) }
-  letters
-}
-
-fn decode(letters: Str) -> Sheet {
-  claim every kept: Sheet {
-    if stands_for(letters, kept) {
-      every cord: Cord { result.sign_at(cord) == kept.sign_at(cord) }
-    }
-  }
-
-  var sheet = Sheet.blank()
-  for position, cord in all_cords() {
-    invariant every kept: Sheet {
-      if stands_for(letters, kept) {
-        every cell: Cord {
-          sheet.sign_at(cell)
-            == if all_cords()[..position].has(cell) { kept.sign_at(cell) } else { none }
-        }
-      }
-    }
-
-    match letters.bytes.get(position) {
-      some('o') => sheet.write(Mark { cord, sign: :tick })
-      some('x') => sheet.write(Mark { cord, sign: :cross })
-      else => {}
-    }
-  }
-
-  sheet
-}

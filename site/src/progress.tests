@@ -1,5 +1,6 @@
 import ./play { Play }
 import ./samples { Grids, answer, cross, day, earlier_progress, sheet_of }
+import ./sheet { Mark }
 
 test "a sheet is read back as it was kept, and only for its own notebook" (
   marks: List<Mark>,
