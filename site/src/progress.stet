@@ -8,6 +8,8 @@ import ./setter { Edition, Shift, last_number, set_puzzle }
 import ./sheet { Sheet }
 import ./wiring { Cord }
 
+part earlier_games, merging
+
 pub type Progress {
   // The notebook that was last open in each shift, with the latest at the end.
   recent: List<Edition> = [],
@@ -148,185 +150,6 @@ pub fn Progress.give_up(edit self, edition: Edition) {
   @records[key_for(edition)] = record
   _ = @sheets.swap_remove(key_for(edition))
   @given_up.add(key_for(edition))
-}
-
-// A tab found `before` in the browser, and made `unsaved` of it, but couldn't save that. Other tabs
-// have since saved `self`. The result has the work of all of them.
-pub fn Progress.with_unsaved(self, before: Progress, unsaved: Progress) -> Progress {
-  // What this tab didn't change is just as the others saved it.
-  claim every edition: Edition {
-    key = key_for(edition)
-    if before.is_alike_at(key, unsaved) { result.is_alike_at(key, self) }
-  }
-
-  var merged = copy self
-  for number in 1..=last_number {
-    for shift in Shift.all {
-      edition = Edition { shift, number }
-      if not before.is_alike_at(key_for(edition), unsaved) {
-        merged.restore(edition, before, unsaved)
-      }
-    }
-  }
-
-  for edition in unsaved.recent {
-    if not before.recent.has(edition) { merged.note_open(edition) }
-  }
-
-  merged
-}
-
-// Whether this save has a win that `held` has. An earlier game's record is slow to work out, so
-// that's only done if the two differ.
-pub fn Progress.has_win_of(self, held: Progress, edition: Edition) -> Bool {
-  claim if held.record(edition) returns won {
-    if @record(edition) returns saved { not won.is_solved or result == saved.is_solved }
-  }
-
-  @is_alike_at(key_for(edition), held) or @record(edition).is_solved
-}
-
-fn Progress.is_alike_at(self, key: Str, other: Progress) -> Bool {
-  @sheets.get(key) == other.sheets.get(key)
-    and @records.get(key) == other.records.get(key)
-    and @given_up.has(key) == other.given_up.has(key)
-}
-
-// The unsaved changes came first, so what other tabs have done to the notebook goes on top.
-fn Progress.restore(edit self, edition: Edition, before: Progress, unsaved: Progress) {
-  spec held = unsaved.record(edition)
-  spec found = old @record(edition)
-  spec is_left_as_saved = found.is_solved and not before.record(edition).is_solved
-  claim if is_left_as_saved { identical(self, old self) }
-  claim every key: Text { key == key_for(edition) or @is_alike_at(key, old self) }
-
-  // A saved record of a win never changes, no win is lost, and nor is any hint before one's saved.
-  claim if found.is_solved { @record(edition) == found }
-  claim if held.is_solved { @record(edition).is_solved }
-  claim if @record(edition).hints == 0 { found.hints == 0 and (found.is_solved or held.hints == 0) }
-
-  // Unless another tab gave it up, each cell that one changed is as it was saved, and each of the
-  // rest is as this tab left it, unless a new tick unplugs it.
-  claim if not is_left_as_saved and not (old self).is_given_up(edition) {
-    (first, theirs, mine) =
-      (before.sheet(edition), (old self).sheet(edition), unsaved.sheet(edition))
-    every cord: Cord {
-      is_unplugged = mine.is_ticked(cord) and any other: Cord {
-        theirs.is_ticked(other) and not first.is_ticked(other) and other.clashes_with(cord)
-      }
-
-      @sheet(edition).sign_at(cord)
-        == if theirs.sign_at(cord) != first.sign_at(cord) {
-          theirs.sign_at(cord)
-        } else if is_unplugged {
-          none
-        } else {
-          mine.sign_at(cord)
-        }
-    }
-  }
-
-  (start, mine, theirs) = (before.record(edition), unsaved.record(edition), @record(edition))
-  if theirs.is_solved and not start.is_solved { return }
-
-  var record = theirs.joined(mine, start), sheet = unsaved.sheet(edition)
-  has_their_hint = theirs.hints != start.hints
-  they_gave_up = @is_given_up(edition) and (has_their_hint or not before.is_given_up(edition))
-  if not they_gave_up {
-    sheet.repeat_move(before.sheet(edition), @sheet(edition))
-  } else if not record.is_solved {
-    sheet = Sheet.blank()
-  }
-
-  record.is_solved = record.is_solved or is_answer(edition, sheet)
-  is_given_up = not record.is_solved
-    and sheet == Sheet.blank()
-    and (they_gave_up or (unsaved.is_given_up(edition) and not has_their_hint))
-
-  key = key_for(edition)
-  @records[key] = record
-  if is_given_up {
-    _ = @sheets.swap_remove(key)
-    @given_up.add(key)
-  } else {
-    @sheets[key] = encode(sheet)
-    @given_up.swap_remove(key)
-  }
-
-  prove every cord: Cord { @sheet(edition).sign_at(cord) == sheet.sign_at(cord) }
-}
-
-// The record of a full sheet from before the logbook is slow to work out, since that takes its
-// puzzle. So whatever goes through a whole shift waits for `with_checks` to fill it in.
-pub fn Progress.awaits_check(self, edition: Edition) -> Bool { @awaits_check_at(key_for(edition)) }
-
-pub fn Progress.is_any_awaiting_check(self) -> Bool {
-  @sheets.any((key, _) => @awaits_check_at(key))
-}
-
-fn Progress.awaits_check_at(self, key: Str) -> Bool {
-  if @records.has(key) { return false }
-  has_every_cord(@sheets.get(key) else return false)
-}
-
-pub fn Progress.awaiting_check(self, at_most: Size) -> List<Edition> {
-  var found = List<Edition>()
-  for number in 1..=last_number {
-    for shift in Shift.all {
-      if found.size == at_most { return found }
-      edition = Edition { shift, number }
-      if @awaits_check(edition) { found.push(edition) }
-    }
-  }
-
-  found
-}
-
-fn Progress.verdict_at(self, key: Str, checks: Checks) -> Bool? {
-  if not @awaits_check_at(key) { return none }
-  checks.verdict(key, try @sheets.get(key))
-}
-
-pub fn Progress.check(self, edition: Edition, edit checks: Checks) {
-  claim if @awaits_check(edition) {
-    @verdict_at(key_for(edition), checks) == @record(edition).is_solved
-  }
-
-  claim every other: Edition {
-    key = key_for(other)
-    other == edition or @verdict_at(key, checks) == @verdict_at(key, old checks)
-  }
-
-  letters = @sheets.get(key_for(edition)) else return
-  checks.note(key_for(edition), letters, @record(edition).is_solved)
-}
-
-// The result is for listing, and is never saved.
-pub fn Progress.with_checks(self, checks: Checks) -> Progress {
-  claim identical(result, Progress { ..self, records: result.records })
-  claim every edition: Edition {
-    if @verdict_at(key_for(edition), checks) is some(is_solved) {
-      not result.awaits_check(edition)
-        and result.record(edition) == Record { hints: none, is_solved }
-    } else {
-      has_same_record(self, result, edition)
-    }
-  }
-
-  var records = copy @records
-  for key, _ in @sheets {
-    invariant every it: Text {
-      records.get(it) == match @verdict_at(it, checks) {
-        some(is_solved) if not _rest.has(it) => some(Record { hints: none, is_solved })
-        else => @records.get(it)
-      }
-    }
-
-    is_solved = @verdict_at(key, checks) else continue
-    records[key] = Record { hints: none, is_solved }
-  }
-
-  Progress { ..self, records }
 }
 
 // Setting a puzzle takes a millisecond or two, so that's only done for a full sheet.
