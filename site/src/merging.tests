@@ -28,34 +28,34 @@ test "one tab's unsaved steps and another's saved ones count in the order that t
   steps: Steps,
 ) {
   set_time_limit(2m)
-  var saved = earlier_progress([(day(1), sheet_of(earlier, 1))])
-  var held = copy saved, in_order = copy saved
+  var theirs = earlier_progress([(day(1), sheet_of(earlier, 1))])
+  var ours = copy theirs, in_order = copy theirs
   for (is_saved, step) in steps {
     if not is_saved {
-      take_step(edit in_order, step, copy held)
-      take_step(edit held, step, copy held)
+      take_step(edit in_order, step, copy ours)
+      take_step(edit ours, step, copy ours)
       continue
     }
 
-    before = copy saved
-    take_step(edit saved, step, before)
-    held = saved.with_unsaved(before, held)
-    if saved.record(day(1)).is_solved and not before.record(day(1)).is_solved {
-      expect state_of(held) == state_of(saved)
+    base = copy theirs
+    take_step(edit theirs, step, base)
+    ours = Progress.merged(base, ours, theirs)
+    if theirs.record(day(1)).is_solved and not base.record(day(1)).is_solved {
+      expect state_of(ours) == state_of(theirs)
       return
     }
 
     // A hint leaves no trace in a notebook that has no count.
-    if state_of(saved) == state_of(before) { continue }
+    if state_of(theirs) == state_of(base) { continue }
 
     // A hint still counts against a win that has yet to be saved.
-    if step == :hint and in_order.record(day(1)).is_solved and not saved.record(day(1)).is_solved {
-      expect held.record(day(1))
+    if step == :hint and in_order.record(day(1)).is_solved and not theirs.record(day(1)).is_solved {
+      expect ours.record(day(1))
         == Record { hints: in_order.record(day(1)).hints.map(it => it + 1), is_solved: true }
       return
     }
 
-    take_step(edit in_order, step, before)
-    expect state_of(held) == state_of(in_order)
+    take_step(edit in_order, step, base)
+    expect state_of(ours) == state_of(in_order)
   }
 }

@@ -13,21 +13,22 @@ pub fn Record.with_a_hint(self) -> Record {
   Record { hints: @hints.map(count => count + 1) }
 }
 
-// Puts together what two tabs have each made of the record `before`. The hints of both count.
-pub fn Record.joined(self, other: Record, before: Record) -> Record {
-  claim if @is_solved { result == self } else { result.is_solved == other.is_solved }
-  claim @is_solved or match (@hints, other.hints, before.hints) {
-    (some(one), some(two), some(shared)) => result.hints is some(count)
-      and count >= max(one, two)
-      and (shared > min(one, two) or count - shared == (one - shared) + (two - shared))
+// Puts together what two tabs have each made of `base`, for merging.stet. The hints of both count,
+// unless theirs is of a win, which has been saved and so never changes.
+pub fn Record.merged(base: Record, ours: Record, theirs: Record) -> Record {
+  claim if theirs.is_solved { result == theirs } else { result.is_solved == ours.is_solved }
+  claim theirs.is_solved or match (theirs.hints, ours.hints, base.hints) {
+    (some(their), some(our), some(shared)) => result.hints is some(count)
+      and count >= max(their, our)
+      and (shared > min(their, our) or count - shared == (their - shared) + (our - shared))
     else => result.hints is none
   }
 
-  if @is_solved { return self }
-  hints: Size? = match (@hints, other.hints, before.hints) {
-    (some(one), some(two), some(shared)) => Size(one + two - min(shared, min(one, two)))
+  if theirs.is_solved { return theirs }
+  hints: Size? = match (theirs.hints, ours.hints, base.hints) {
+    (some(their), some(our), some(shared)) => Size(their + our - min(shared, min(their, our)))
     else => none
   }
 
-  Record { hints, is_solved: other.is_solved }
+  Record { hints, is_solved: ours.is_solved }
 }

@@ -10,17 +10,17 @@ const slot_key = "progress"
 live slot = storage.slot(slot_key, Progress(), on.outside_change: game.take_other_tabs_marks())
 
 // Once a save has failed, the slot neither takes another tab's value nor changes it. So until one
-// succeeds, this stands in. `held` is what's `saved`, as `text`, with all that has yet to be.
-data Backlog { text: Text?, saved: Progress, held: Progress }
+// succeeds, this stands in. `text` is in the browser, and reads as `base`. `ours` adds what's unsaved.
+data Backlog { text: Text?, base: Progress, ours: Progress }
 var backlog: Backlog? = none
 live other_tabs = storage.watch(slot_key, on.outside_change: hear_other_tabs())
 
-pub live progress = @backlog?.held else @slot.value
+pub live progress = @backlog?.ours else @slot.value
 
 // Whether the browser has the record of a notebook that's solved.
 pub fn is_logged(edition: Edition) -> Bool {
   match @backlog {
-    some(backlog) => backlog.saved.has_win_of(backlog.held, edition)
+    some(backlog) => backlog.base.has_win_of(backlog.ours, edition)
     none => not @slot.is_unreadable
   }
 }
@@ -29,14 +29,14 @@ pub fn is_logged(edition: Edition) -> Bool {
 // that saved by itself could write over a move that's being made in another.
 pub fn change(make_change: pure fn(edit Progress)) {
   update_backlog()
-  if edit @backlog is some(backlog) { make_change(edit backlog.held) }
+  if edit @backlog is some(backlog) { make_change(edit backlog.ours) }
   if @backlog is none { @slot.change(make_change) } else { @slot.set(@progress) }
 
   if not @slot.has_failed {
     @backlog = none
   } else if @backlog is none {
     text = Storage.get(:local, slot_key)
-    @backlog = Backlog { text, saved: decoded(text) else Progress(), held: @slot.value }
+    @backlog = Backlog { text, base: decoded(text) else Progress(), ours: @slot.value }
   }
 }
 
@@ -51,9 +51,9 @@ fn update_backlog() {
   text = Storage.get(:local, slot_key)
   if text == earlier.text { return }
   @backlog = match decoded(text) {
-    some(saved) => Backlog { text, saved, held: saved.with_unsaved(earlier.saved, earlier.held) }
+    some(theirs) => Backlog { text, base: theirs, ours: Progress.merged(earlier.base, earlier.ours, theirs) }
     // The save has gone, perhaps to make room, so all that this tab has is unsaved.
-    none => Backlog { text, saved: Progress(), held: earlier.held }
+    none => Backlog { text, base: Progress(), ours: earlier.ours }
   }
 }
 
