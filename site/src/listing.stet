@@ -1,4 +1,5 @@
 // What the logbook lists for a shift, and which notebook it offers next.
+import fields
 import ./progress { Progress }
 import ./record { Record }
 import ./setter { Edition, Number, Shift, last_number }
@@ -6,6 +7,7 @@ import ./sheet { Sheet }
 import ./wiring { Panel, cord_total }
 
 pub data Entry { number: Number, record: Record, cords: Int }
+pub Entry is fields.Fields
 
 // A notebook that awaits its check is left out of both lists until it's had it.
 pub data Listing { begun: List<Entry> = [], solved: List<Entry> = [], unchecked: Int = 0 }

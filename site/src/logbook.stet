@@ -1,5 +1,4 @@
 // The operator's logbook, which lists the notebooks that the player has begun and solved.
-import fields
 import icons { Icon }
 import extra/data_table
 import widgets/dialog
@@ -7,6 +6,7 @@ import widgets/tabs
 import ./address { parse_number }
 import ./game
 import ./listing { Entry, Listing, listing }
+import ./record { Record }
 import ./saving
 import ./setter { Edition, Number, Shift, last_number }
 import ./wiring { cord_total }
@@ -21,10 +21,10 @@ fn choose(edition: Edition) {
   @is_open = false
 }
 
-action ask_to_give_up(edition: Edition) {
+action ask_to_give_up(edition: Edition, record: Record) {
   skip if running
 
-  hints = match game.logged.record(edition).hints {
+  hints = match record.hints {
     some(0) => ""
     some(_) => " If you play it again, its hints will still count."
     none => " If you play it again, it will still say “hints not recorded”."
@@ -89,7 +89,7 @@ view Leaf(shift: Shift) {
     </p>
   }
   if not @listed.begun.is_empty() or not @listed.solved.is_empty() {
-    <Entries shift={shift} lines={(@listed.begun + @listed.solved).map(line_for)}/>
+    <Entries shift={shift} entries={@listed.begun + @listed.solved}/>
   } else if @listed.unchecked == 0 {
     <p class="note blank">
       "Nothing is logged for the {shift.name} shift yet. "
@@ -128,58 +128,56 @@ view NumberBox(shift: Shift) {
   </form>
 }
 
-data Line { number: Number, is_solved: Bool, progress: Text, hints: Text }
-Line is fields.Fields
-
-fn line_for(entry: Entry) -> Line {
-  is_solved = entry.record.is_solved
-  Line {
-    number: entry.number,
-    is_solved,
-    progress: if is_solved { "Solved" } else { "{entry.cords} of {cord_total} cords" },
-    hints: hints_phrase(entry.record),
-  }
-}
-
-view Entries(shift: Shift, lines: List<Line>) {
+// Only the rows that are in view are drawn, so each is worded by its cells and not beforehand.
+view Entries(shift: Shift, entries: List<Entry>) {
   live columns = [
     data_table.column("number", "Notebook", sortable: false),
-    data_table.column("progress", "Progress", sortable: false),
-    data_table.column("hints", "Hints", sortable: false),
+    data_table.column("progress", "Progress", has_data: false),
+    data_table.column("hints", "Hints", has_data: false),
     data_table.actions_column("Actions"),
   ]
-  live table = data_table.table(lines, line => "{line.number}", @columns, is_paged: false)
+  live table = data_table.table(entries, entry => "{entry.number}", @columns, is_paged: false)
 
   <data_table.Table table={@table} label="{shift.title} notebooks" cards={false} class="entries">
-    view cell(line, field) {
+    view cell(entry, field) {
+      edition = Edition { shift, number: entry.number }
       match field {
-        "number" => <button
-          class="plain row-link"
-          aria-label="Open {shift.title} {line.number}"
-          aria-current={if game.edition == Edition { shift, number: line.number } { "true" }}
-          on.click={choose(Edition { shift, number: line.number })}
-        >
-          "No. {line.number}"
-        </button>
-        "progress" => if line.is_solved
-            and not saving.is_logged(Edition { shift, number: line.number }) {
-          "Solved, not saved"
-        } else {
-          <span class.stamped={line.is_solved}>{line.progress}</span>
-        }
-        "hints" => "{line.hints}"
-        else => if not line.is_solved { <GiveUp edition={Edition { shift, number: line.number }}/> }
+        "number" => <Open edition={edition}/>
+        "progress" => <Standing edition={edition} entry={entry}/>
+        "hints" => "{hints_phrase(entry.record)}"
+        else => if not entry.record.is_solved { <GiveUp edition={edition} record={entry.record}/> }
       }
     }
   </data_table.Table>
 }
 
-view GiveUp(edition: Edition) {
+view Open(edition: Edition) {
+  <button
+    class="plain row-link"
+    aria-label="Open {edition.shift.title} {edition.number}"
+    aria-current={if game.edition == edition { "true" }}
+    on.click={choose(edition)}
+  >
+    "No. {edition.number}"
+  </button>
+}
+
+view Standing(edition: Edition, entry: Entry) {
+  if not entry.record.is_solved {
+    <span>"{entry.cords} of {cord_total} cords"</span>
+  } else if saving.is_logged(edition) {
+    <span class="stamped">"Solved"</span>
+  } else {
+    "Solved, not saved"
+  }
+}
+
+view GiveUp(edition: Edition, record: Record) {
   <button
     id="give-up-{edition.number}"
     class="plain give-up"
     aria-label="Give up {edition.shift.title} {edition.number}"
-    on.click={ask_to_give_up(edition)}
+    on.click={ask_to_give_up(edition, record)}
   >
     "Give up"
   </button>

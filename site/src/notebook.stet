@@ -18,13 +18,13 @@ pub view Notebook() {
     </div>
     <ol>
       for index, call in game.puzzle.calls key index {
-        <Entry index={index} call={call} traced={game.traces[index]}/>
+        <CallRow index={index} call={call} traced={game.traces[index]}/>
       }
     </ol>
   </section>
 }
 
-view Entry(index: Size, call: Call, traced: Trace) {
+view CallRow(index: Size, call: Call, traced: Trace) {
   live subscriber = subscriber_at(call.rings)
   live is_contradicted = game.is_contradicted(index)
   live outcome = if @is_contradicted {

@@ -1,9 +1,11 @@
 // What the logbook says of one notebook: how many hints it has had, and whether it's solved.
+import fields
 import json { Json }
 
 // `hints` is none if the notebook has marks from before hints were counted.
 pub data Record { hints: Size?, is_solved: Bool = false }
 pub Record is Json { is_solved as "solved" }
+pub Record is fields.Fields
 
 pub fn Record.is_unaided(self) -> Bool { @is_solved and @hints == 0 }
 

@@ -10,7 +10,8 @@ const slot_key = "progress"
 live slot = storage.slot(slot_key, Progress(), on.outside_change: game.take_other_tabs_marks())
 
 // Once a save has failed, the slot neither takes another tab's value nor changes it. So until one
-// succeeds, this stands in. `text` is in the browser, and reads as `base`. `ours` adds what's unsaved.
+// succeeds, this stands in. `text` is in the browser, and reads as `base`. `ours` adds what's
+// unsaved.
 data Backlog { text: Text?, base: Progress, ours: Progress }
 var backlog: Backlog? = none
 live other_tabs = storage.watch(slot_key, on.outside_change: hear_other_tabs())
@@ -51,7 +52,11 @@ fn update_backlog() {
   text = Storage.get(:local, slot_key)
   if text == earlier.text { return }
   @backlog = match decoded(text) {
-    some(theirs) => Backlog { text, base: theirs, ours: Progress.merged(earlier.base, earlier.ours, theirs) }
+    some(theirs) => Backlog {
+      text,
+      base: theirs,
+      ours: Progress.merged(earlier.base, earlier.ours, theirs),
+    }
     // The save has gone, perhaps to make room, so all that this tab has is unsaved.
     none => Backlog { text, base: Progress(), ours: earlier.ours }
   }
