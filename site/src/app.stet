@@ -7,6 +7,7 @@ import widgets/tooltips
 import ./advice { advice_for }
 import ./bell { BellSwitch }
 import ./board { Board }
+import ./checker
 import ./game
 import ./grid { Grid }
 import ./help { Help }
@@ -28,9 +29,9 @@ claim never uses Play.resume except [game.playing, Picker, status.Solved, logboo
 claim never uses Progress.keep except [Play.keep_in]
 claim never uses Progress.merged except [saving.update_backlog]
 
-// The save is written only for a move, a hint, or opening or giving up a notebook. `game.check`
+// The save is written only for a move, a hint, or opening or giving up a notebook. `checker.check`
 // runs by itself, so it writes elsewhere.
-claim never uses Storage.set except [saving.change, game.check, BellSwitch]
+claim never uses Storage.set except [saving.change, checker.check, BellSwitch]
 claim never uses saving.change except [game.save, game.open, game.count_hint, game.give_up]
 
 // No hint is shown without being counted, and only asking for one adds to a count.

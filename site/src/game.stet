@@ -1,10 +1,8 @@
 // The game that's being played, and everything that the player can do to it.
 import router
-import storage
 import widgets/toasts
 import ./address { address_of, is_link_broken, linked_edition }
 import ./bell
-import ./checks { Checks }
 import ./contradiction { contradictions }
 import ./hints
 import ./play { Play }
@@ -14,9 +12,6 @@ import ./sheet { Mark, Sheet, Sign }
 import ./trace { trace }
 import ./wiring { Call, Cord }
 import ./wording { unplugged_sentence }
-
-live checks = storage.slot("checks", Checks(), shows_notice: false)
-pub live logged = saving.progress.with_checks(@checks.value)
 
 var playing = first_notebook()
 pub live edition = @playing.edition
@@ -152,31 +147,6 @@ pub fn count_hint() {
 pub fn give_up(unwanted: Edition) {
   saving.change(progress => progress.give_up(unwanted))
   take_other_tabs_marks()
-}
-
-// A few at a time, so that the game can be played meanwhile.
-const checks_at_once = 50
-
-task watch_for_earlier_games {
-  run while @logged.is_any_awaiting_check()
-
-  check_earlier_games()
-}
-
-action check_earlier_games() {
-  skip if running
-
-  loop {
-    batch = @logged.awaiting_check(checks_at_once)
-    if batch.is_empty() { return }
-    check(batch)
-    await sleep(10ms)
-  }
-}
-
-fn check(editions: [Edition]) {
-  progress = saving.progress
-  @checks.change(found => for each in editions { progress.check(each, edit found) })
 }
 
 fn save() {

@@ -4,8 +4,9 @@ import extra/data_table
 import widgets/dialog
 import widgets/tabs
 import ./address { parse_number }
+import ./checker
 import ./game
-import ./listing { Entry, Listing, listing }
+import ./listing { Entry }
 import ./record { Record }
 import ./saving
 import ./setter { Edition, Number, Shift, last_number }
@@ -43,7 +44,7 @@ action ask_to_give_up(edition: Edition, record: Record) {
 
 // If the notebook's row has gone, the focus goes to its neighbor, and a long list keeps its place.
 fn focus_near(edition: Edition) {
-  begun = listing(game.logged, edition.shift).begun
+  begun = checker.listing_of(edition.shift).begun
   match begun.first_where(it => it.number >= edition.number) else begun.last() {
     some(near) => Window.focus("give-up-{near.number}")
     none => Window.focus("logbook-title")
@@ -74,7 +75,7 @@ pub view Logbook() {
 }
 
 view Leaf(shift: Shift) {
-  live listed = listing(game.logged, shift)
+  live listed = checker.listing_of(shift)
 
   <dl class="totals">
     <div><dt>"solved"</dt><dd>{@listed.solved.size.with_commas()}</dd></div>

@@ -1,9 +1,9 @@
-import test_tabs { becomes_true, css, open_tab, wait }
+import test_tabs { css, open_tab, wait }
 import ./playing {
   cell, chosen_call, click_cells, first_answer, follow_hint, message, open_notebook, open_with_save,
   ticks,
 }
-import ./samples { answer, day, earlier_save, solved_save }
+import ./samples { solved_save }
 
 with test_tabs
 
@@ -138,15 +138,6 @@ test "the winning message offers the one unsolved notebook that's left, or else 
   tab = open_with_save(solved_save(List.filled_by(9999, it => it + 1).filter(it => it != unsolved)))
   click_cells(tab, first_answer)
   expect tab.texts(css(".message button")) == ["Try the evening shift"] + offered
-}
-
-test "games that were solved before the logbook are skipped, however many there are" {
-  set_time_limit(2m)
-  saved = earlier_save(List.filled_by(120, it => (day(it + 1), answer(day(it + 1)))))
-  tab = open_tab("/")
-  tab.store(:local, "progress", saved)
-  if each(true, false) { tab.reload() }
-  expect becomes_true(5s, () => tab.is_visible("Play No. 121"))
 }
 
 test "the hints alone solve the night shift" {

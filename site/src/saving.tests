@@ -1,6 +1,6 @@
 // Page tests of reloads, damaged saves and several tabs. Saves that fail are in full_storage.tests.
 import json
-import test_tabs { becomes_true, css, open_tab, wait }
+import test_tabs { open_tab, wait }
 import ./playing {
   cell, chosen_call, click_cells, crosses, first_answer, message, miss_save, notices,
   open_unheard_pair, open_with_save, read_logbook, seal, ticks,
@@ -8,7 +8,6 @@ import ./playing {
 import ./samples { answer, day, earlier_progress, earlier_save, tick }
 import ./setter { Edition }
 import ./sheet { Sheet }
-import ./wiring { Panel, sockets }
 
 with test_tabs
 
@@ -184,37 +183,4 @@ test "a tab that nobody touches never writes the save, whatever it finds or hear
     idle.show()
     expect idle.stored(:local, "progress") == saved
   }
-}
-
-test "earlier games are checked once, and again without a notice if the verdicts can't be read" {
-  set_time_limit(2m)
-  straight_across = Sheet.of(Panel.all.flat_map(panel => sockets.map(it => tick(panel, it, it))))
-  saved = earlier_save(List.filled_by(500, it => (day(it + 1), straight_across)))
-  tab = open_with_save(saved)
-  wait(1s)
-  for is_damaged in [false, true] {
-    if is_damaged { tab.store(:local, "checks", "nonsense", is_heard: false) }
-    tab.reload()
-    tab.click("Logbook")
-    expect tab.has_text(css(".logbook"), "Checking") == is_damaged
-    if is_damaged { wait(1s) }
-    expect tab.texts(css(".totals dd")) == ["0", "0", "500"]
-    expect not tab.has_text(css(".logbook"), "Checking") and notices(tab).is_empty()
-    expect tab.stored(:local, "progress") == saved
-  }
-}
-
-test "earlier games are checked even if the browser can't save" {
-  set_time_limit(2m)
-  tab = open_with_save(`{}`)
-  tab.click("Logbook")
-  tab.store(
-    :local,
-    "progress",
-    earlier_save(List.filled_by(160, it => (day(it + 1), answer(day(it + 1))))),
-  )
-  tab.set_storage_full(true)
-  expect tab.has_text(css(".logbook"), "earlier games, which will be listed in a moment.")
-  expect becomes_true(5s, () => tab.texts(css(".totals dd")) == ["160", "0", "0"])
-  expect not tab.has_text(css(".logbook"), "which will be listed in a moment.")
 }

@@ -1,12 +1,12 @@
 // The strip under the drawing, which says where things stand.
 import icons { Drawing, Icon }
 import ./advice { Advice }
+import ./checker
 import ./contradiction { Contradiction }
 import ./game
 import ./grid
 import ./hints
 import ./keys { ignore_held_enter }
-import ./listing { next_unsolved }
 import ./saving
 import ./setter { Shift }
 import ./sheet { Mark }
@@ -90,7 +90,7 @@ view Solved() {
     if Shift.all.get(Int(game.edition.shift) + 1) is some(harder) {
       <button on.click={game.open_shift(harder)}>"Try the {harder.name} shift"</button>
     }
-    if next_unsolved(game.logged, game.edition) is some(next) {
+    if checker.next_unsolved_after(game.edition) is some(next) {
       <button class="primary" on.click={game.open(next)}>"Play No. {next.number}"</button>
     }
   </Message>
