@@ -27,7 +27,7 @@ claim never uses Play.resume except [game.playing, Picker, status.Solved, logboo
 
 // Marks are only ever saved under the notebook that they were made in.
 claim never uses Progress.keep except [Play.keep_in]
-claim never uses Progress.merged except [saving.update_backlog]
+claim never uses Progress.merged except [saving.merge_into_backlog]
 
 // The save is written only for a move, a hint, or opening or giving up a notebook. `checker.check`
 // runs by itself, so it writes elsewhere.

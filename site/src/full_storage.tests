@@ -209,6 +209,14 @@ test "a win that couldn't be saved says so, until it has been" {
   expect read_logbook(tab) == ["1 solved, 1 unaided, 0 begun", "No. 1, Solved, unaided"]
 }
 
+test "a win is no longer said to be logged once the save has been replaced by nonsense" {
+  tab = open_tab("/")
+  click_cells(tab, first_answer)
+  expect message(tab) == "{mapped} Logged as solved unaided."
+  tab.store(:local, "progress", "nonsense")
+  expect message(tab) == "{mapped} Solved unaided, but that couldn’t be saved on this device."
+}
+
 test "an unsaved win has its sign and is in the totals, and going on to the next saves it" {
   set_time_limit(2m)
   tab = open_tab("/")

@@ -92,7 +92,6 @@ pub fn open(next: Edition) {
     progress.note_open(next)
   })
 
-  take_other_tabs_marks()
   router.replace(address_of(next))
 }
 
@@ -141,20 +140,17 @@ pub fn redo() {
 pub fn count_hint() {
   current = copy @edition
   saving.change(progress => progress.count_hint(current))
-  take_other_tabs_marks()
 }
 
-pub fn give_up(unwanted: Edition) {
-  saving.change(progress => progress.give_up(unwanted))
-  take_other_tabs_marks()
-}
+pub fn give_up(unwanted: Edition) { saving.change(progress => progress.give_up(unwanted)) }
 
 fn save() {
   current = @playing
   saving.change(progress => current.keep_in(edit progress))
-  take_other_tabs_marks()
 }
 
-pub fn take_other_tabs_marks() {
+// Brings the open notebook into line with the save, which saving.stet asks for whenever that has
+// changed. It may have another tab's marks, or have been given up in any tab, including this one.
+pub fn catch_up() {
   if @playing.catch_up(saving.progress) { hints.close() }
 }

@@ -166,7 +166,7 @@ view Open(edition: Edition) {
 view Standing(edition: Edition, entry: Entry) {
   if not entry.record.is_solved {
     <span>"{entry.cords} of {cord_total} cords"</span>
-  } else if saving.is_logged(edition) {
+  } else if saving.is_win_saved(edition) {
     <span class="stamped">"Solved"</span>
   } else {
     "Solved, not saved"

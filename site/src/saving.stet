@@ -5,23 +5,26 @@ import ./game
 import ./progress { Progress }
 import ./setter { Edition }
 
-const slot_key = "progress"
+// The player's work as this tab knows it, with any that it hasn't been able to save. This file
+// keeps it current, and calls `game.catch_up` after each change, whichever tab made it.
+pub live progress = @backlog?.ours else @slot.value
 
-live slot = storage.slot(slot_key, Progress(), on.outside_change: game.take_other_tabs_marks())
+const slot_key = "progress"
+live slot = storage.slot(slot_key, Progress(), on.outside_change: game.catch_up())
 
 // Once a save has failed, the slot neither takes another tab's value nor changes it. So until one
-// succeeds, this stands in. `text` is in the browser, and reads as `base`. `ours` adds what's
-// unsaved.
+// succeeds, a backlog stands in for it, and hears other tabs by itself. `text` is what it last
+// found in the browser, `base` is that decoded, and `ours` is `base` with the unsaved work.
 data Backlog { text: Text?, base: Progress, ours: Progress }
 var backlog: Backlog? = none
 live other_tabs = storage.watch(slot_key, on.outside_change: hear_other_tabs())
 
-pub live progress = @backlog?.ours else @slot.value
-
-// Whether the browser has the record of a notebook that's solved.
-pub fn is_logged(edition: Edition) -> Bool {
+// Whether the browser has the record of a notebook that `progress` says is solved.
+pub fn is_win_saved(edition: Edition) -> Bool {
   match @backlog {
     some(backlog) => backlog.base.has_win_of(backlog.ours, edition)
+    // If the save is replaced by text that can't be read, the slot goes on giving its last value,
+    // which the browser no longer has.
     none => not @slot.is_unreadable
   }
 }
@@ -29,25 +32,32 @@ pub fn is_logged(edition: Edition) -> Bool {
 // A browser has no lock on its storage, so this is only for what the player has just done. A tab
 // that saved by itself could write over a move that's being made in another.
 pub fn change(make_change: pure fn(edit Progress)) {
-  update_backlog()
-  if edit @backlog is some(backlog) { make_change(edit backlog.ours) }
-  if @backlog is none { @slot.change(make_change) } else { @slot.set(@progress) }
-
-  if not @slot.has_failed {
-    @backlog = none
-  } else if @backlog is none {
-    text = Storage.get(:local, slot_key)
-    @backlog = Backlog { text, base: decoded(text) else Progress(), ours: @slot.value }
+  merge_into_backlog()
+  if edit @backlog is some(backlog) {
+    make_change(edit backlog.ours)
+    @slot.set(@progress)
+    if not @slot.has_failed { @backlog = none }
+  } else {
+    @slot.change(make_change)
+    if @slot.has_failed { start_backlog() }
   }
+
+  game.catch_up()
+}
+
+fn start_backlog() {
+  text = Storage.get(:local, slot_key)
+  @backlog = Backlog { text, base: decoded(text) else Progress(), ours: @slot.value }
 }
 
 fn hear_other_tabs() {
   if @backlog is none { return }
-  update_backlog()
-  game.take_other_tabs_marks()
+  merge_into_backlog()
+  game.catch_up()
 }
 
-fn update_backlog() {
+// Takes in what other tabs have saved since the backlog last looked, if there's a backlog.
+fn merge_into_backlog() {
   earlier = @backlog else return
   text = Storage.get(:local, slot_key)
   if text == earlier.text { return }

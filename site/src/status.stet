@@ -75,7 +75,7 @@ view Solved() {
   found =
     "You’ve found all eighteen cords, and no other wiring fits these {game.traces.size} calls."
   record = wording.solved_phrase(game.record)
-  outcome = if saving.is_logged(game.edition) {
+  outcome = if saving.is_win_saved(game.edition) {
     "Logged as solved {record}."
   } else {
     "Solved {record}, but that couldn’t be saved on this device."
