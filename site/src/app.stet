@@ -1,7 +1,6 @@
 // The Crossed Switchboard: deduce how three telephone panels are wired, from a notebook of calls.
 import icons { Icon }
 import widgets/dialog
-import widgets/shortcuts
 import widgets/toasts
 import widgets/tooltips
 import ./advice { advice_for }
@@ -11,6 +10,8 @@ import ./checker
 import ./game
 import ./grid { Grid }
 import ./help { Help }
+import ./hints
+import ./keys
 import ./logbook { Logbook }
 import ./notebook { Notebook }
 import ./picker { Picker }
@@ -20,7 +21,6 @@ import ./saving
 import ./status { Status }
 import ./tools { Tools }
 import ./wiring { Panel }
-import ./hints
 
 // The puzzle changes only when the player asks for another, and never by a move, an undo or a hint.
 claim never uses Play.resume except [game.playing, Picker, status.Solved, logbook.choose]
@@ -49,17 +49,8 @@ fn go_to(id: Str) {
 }
 
 view Page() {
-  var listener = shortcuts.Listener()
-
-  <div
-    class="exchange dark"
-    on.keydown={
-      // Keys don't leave a dialog, but the focus may be on a notice outside it.
-      if logbook.is_open { return }
-      command = @listener.press(event, help.commands) else return
-      if command.repeats or not event.repeat { help.run(command) }
-    }
-  >
+  // Keys don't leave a dialog, but the focus may be on a notice outside it.
+  <div class="exchange dark" on.keydown={if not logbook.is_open { keys.run_shortcut(event) }}>
     <header>
       <hgroup>
         <h1>"The Crossed Switchboard"</h1>

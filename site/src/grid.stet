@@ -3,7 +3,7 @@ import browser
 import icons { Icon }
 import ./game
 import ./hints
-import ./keys { ignore_held_enter }
+import ./keys
 import ./sheet { Mark, Sheet, Sign }
 import ./wiring { Cord, Panel, Socket, socket_count, sockets }
 import ./wording { cord_name }
@@ -35,14 +35,12 @@ pub fn room_below_pressed_cell() -> Int? {
   if room >= 0 { room } else { none }
 }
 
-// The cell that an arrow key goes to, if that's in the grid.
-fn neighbor(cord: Cord, key: Str) -> Cord? {
-  match key {
-    "ArrowUp" => Cord { ..cord, input: try Socket.of(cord.input - 1) }
-    "ArrowDown" => Cord { ..cord, input: try Socket.of(cord.input + 1) }
-    "ArrowLeft" => Cord { ..cord, output: try Socket.of(cord.output - 1) }
-    "ArrowRight" => Cord { ..cord, output: try Socket.of(cord.output + 1) }
-    else => none
+// The cell that's so many rows down and columns to the right, if that's in the grid.
+fn neighbor(cord: Cord, down: Int, right: Int) -> Cord? {
+  Cord {
+    ..cord,
+    input: try Socket.of(cord.input + down),
+    output: try Socket.of(cord.output + right),
   }
 }
 
@@ -86,18 +84,11 @@ view Cell(cord: Cord, is_cursor: Bool, on.enter) {
   }
 
   fn press(event: KeyEvent) {
-    ignore_held_enter(event)
-    if event.ctrl or event.meta or event.alt { return }
-    match event.key {
-      "t" | "T" => if not event.repeat { write(:tick) }
-      "x" | "X" => if not event.repeat { write(:cross) }
-      "ArrowUp" | "ArrowDown" | "ArrowLeft" | "ArrowRight" => {
-        if neighbor(cord, event.key) is some(next) { Window.focus(cell_id(next)) }
-      }
-      else => return
+    pressed = keys.press_in_cell(event) else return
+    match pressed {
+      :write(sign) => write(sign)
+      :step(down, right) => Window.focus(cell_id(neighbor(cord, down, right) else return))
     }
-
-    event.prevent_default()
   }
 
   <button

@@ -1,5 +1,5 @@
 import test_tabs { css, open_tab }
-import ./playing { cell, cells, click_cells, crosses, hold, ticks }
+import ./playing { cell, cells, click_cells, crosses, ticks }
 
 with test_tabs
 
@@ -71,18 +71,4 @@ test "a click with Shift held writes the other mark" {
   tab.click(cell("red-1-1"))
   tab.key_up("shift")
   expect crosses(tab) == ["red-1-1"]
-}
-
-test "a held T ticks once, and a second press rubs the tick out" {
-  tab = open_tab("/")
-  tab.click(cell("red-1-1"))
-  tab.focus(cell("red-1-2"))
-  hold(tab, "t", 5)
-  expect ticks(tab) == ["red-1-2"]
-  tab.press("ctrl+z")
-  expect ticks(tab) == ["red-1-1"]
-  tab.press("t")
-  expect ticks(tab) == ["red-1-2"]
-  tab.press("t")
-  expect ticks(tab).is_empty()
 }

@@ -1,45 +1,11 @@
-// The dialog that explains the game, and the keyboard shortcuts that it lists.
+// The dialog that explains the game, and lists its keys.
 import widgets/dialog
-import widgets/shortcuts { Command }
-import ./game
-import ./hints
+import widgets/shortcuts
+import ./keys
 
-// An action that `repeats` is taken again and again while its key is held.
-pub table Action | repeats: Bool {
-  next_call      | true
-  previous_call  | true
-  swap_pen       | false
-  hint           | false
-  undo           | true
-  redo           | true
-  help           | false
-}
-
-pub const commands: List<Command<Action>> = [
-  Command { id: :next_call, label: "Trace the call below", keys: "j" },
-  Command { id: :previous_call, label: "Trace the call above", keys: "k" },
-  Command { id: :swap_pen, label: "Swap pens", keys: "p" },
-  Command { id: :hint, label: "Ask for a hint", keys: "h" },
-  Command { id: :undo, label: "Undo", keys: "mod+z" },
-  Command { id: :redo, label: "Redo", keys: "mod+shift+z" },
-  Command { id: :help, label: "How to play", keys: "?" },
-]
-
-pub var is_open = false
+var is_open = false
 
 pub fn open() { @is_open = true }
-
-pub fn run(command: Action) {
-  match command {
-    :next_call => game.select(min(game.selected + 1, game.traces.size - 1))
-    :previous_call => game.select(max(game.selected - 1, 0))
-    :swap_pen => game.choose_pen(game.pen.opposite())
-    :hint => hints.ask()
-    :undo => game.undo()
-    :redo => game.redo()
-    :help => open()
-  }
-}
 
 pub view Help() {
   if not @is_open { return }
@@ -83,7 +49,7 @@ pub view Help() {
     <details>
       <summary>"Keyboard"</summary>
       <p>"In a grid, the arrow keys move, T ticks and X crosses."</p>
-      <shortcuts.Sheet commands={commands}/>
+      <shortcuts.Sheet commands={keys.commands}/>
     </details>
     <footer>
       <button class="primary" on.click={@is_open = false}>"To the switchboard"</button>
