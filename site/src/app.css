@@ -41,12 +41,12 @@ nav { display: none }
 
 /* So that the grids stay put, a fourth line spreads into the gaps around the message. */
 @media (min-width: 70.01rem) {
-  .says { --longest-message: 5.7rem; display: grid; align-content: center; height: 4.5rem }
+  .message-place { --longest-message: 5.7rem; display: grid; align-content: center; height: 4.5rem }
 }
 
 /* In a window this short, the message could be scrolled out of either edge. */
 @media (min-width: 70.01rem) and (max-height: 34rem) {
-  .says { --longest-message: 4.5rem; position: sticky; z-index: 2; inset-block: 0 }
+  .message-place { --longest-message: 4.5rem; position: sticky; z-index: 2; inset-block: 0 }
 }
 
 /* On a small screen everything is in one column. The message goes near the end, so that the grids
@@ -58,18 +58,18 @@ nav { display: none }
   .grids { grid-template-columns: repeat(auto-fit, minmax(13rem, 1fr)) }
   .picker { order: 1; width: 100% }
   .drawing, .grids { order: -1 }
-  .says { position: sticky; z-index: 2; bottom: var(--under-message) }
-  .says { margin-inline: -0.6rem; padding: 0.3rem 0.6rem 0; background: #261911 }
+  .message-place { position: sticky; z-index: 2; bottom: var(--under-message) }
+  .message-place { margin-inline: -0.6rem; padding: 0.3rem 0.6rem 0; background: #261911 }
   nav { display: grid; grid-template-columns: 1fr 1fr; gap: 0.4rem; margin-top: 0.35rem }
   nav button { height: 1.9rem; min-height: 0; padding-block: 0; background: var(--bakelite); border: 1px solid #8d6f3a88 }
 }
 
 /* If there's room, the drawing and the tools stay in view too. */
 @media (max-width: 70rem) and (min-height: 36rem) {
-  .drawing, .does { position: sticky; z-index: 2; margin-inline: -0.6rem; background: #261911 }
+  .drawing, .tools-place { position: sticky; z-index: 2; margin-inline: -0.6rem; background: #261911 }
   .drawing { top: 0; padding: 0.3rem 0.6rem }
-  .says { margin-bottom: -0.75rem }
-  .does { bottom: 0; display: grid; grid-template-columns: minmax(0, 1fr); height: 3.25rem; padding-inline: 0.6rem }
+  .message-place { margin-bottom: -0.75rem }
+  .tools-place { bottom: 0; display: grid; grid-template-columns: minmax(0, 1fr); height: 3.25rem; padding-inline: 0.6rem }
 }
 
 @media (max-width: 40rem) {

@@ -13,17 +13,17 @@ import ./help { Help }
 import ./hints
 import ./keys
 import ./logbook { Logbook }
+import ./message { Message }
 import ./notebook { Notebook }
 import ./picker { Picker }
 import ./play { Play }
 import ./progress { Progress }
 import ./saving
-import ./status { Status }
 import ./tools { Tools }
 import ./wiring { Panel }
 
 // The puzzle changes only when the player asks for another, and never by a move, an undo or a hint.
-claim never uses Play.resume except [game.playing, Picker, status.Solved, logbook.choose]
+claim never uses Play.resume except [game.playing, Picker, message.WinMessage, logbook.choose]
 
 // Marks are only ever saved under the notebook that they were made in.
 claim never uses Progress.keep except [Play.keep_in]
@@ -82,11 +82,11 @@ view Page() {
             </button>
           </nav>
         </div>
-        <div class="says"><Status/></div>
+        <div class="message-place"><Message/></div>
         <div id="grids" class="grids" tabindex="-1">
           for panel in Panel.all { <Grid panel={panel}/> }
         </div>
-        <div class="does"><Tools/></div>
+        <div class="tools-place"><Tools/></div>
       </div>
     </main>
     <Help/>

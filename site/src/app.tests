@@ -13,7 +13,7 @@ fn is_in_window(tab: BrowserTab, target: Str, height: Int) -> Bool {
 
 // The drawing, the message and the tools can lie over whatever scrolls past them.
 fn is_covered(tab: BrowserTab, selector: Str) -> Bool {
-  covers = ":is(.drawing, .says, .does)"
+  covers = ":is(.drawing, .message-place, .tools-place)"
   if tab.count(css("{covers} {selector}")) == 1 { return false }
   box = tab.bounding_box(css(selector))
   tab.bounding_boxes(css(covers)).any(cover => cover.overlaps(box))
@@ -81,7 +81,7 @@ test "in a narrow window nothing covers the focus, wherever the keys take it" {
   (width, height) = each((340, 580), (641, 580), (1120, 745), (340, 400), (1280, 320))
   tab.resize(width, height)
   tab.focus(css("#call-1"))
-  for (key, goal) in [("tab", ".does :focus"), ("shift+tab", "#call-1:focus")] {
+  for (key, goal) in [("tab", ".tools-place :focus"), ("shift+tab", "#call-1:focus")] {
     while tab.count(css(goal)) == 0 {
       tab.press(key)
       expect not is_covered(tab, ":focus")
@@ -163,7 +163,7 @@ test "in a short window a contradiction and a hint are in view, and the pressed 
   tab.pointer_up()
   expect is_in_window(tab, css(".message strong", text: "Crossed wires!"), height)
   expect tab.bounding_box(cell("red-6-3")) == place
-  expect not tab.bounding_box(css(".says")).overlaps(place)
+  expect not tab.bounding_box(css(".message-place")).overlaps(place)
 
   for key in ["t", "h"] { tab.press(key) }
   expect message(tab).starts_with("Hint. Look at call 1.")

@@ -1,4 +1,4 @@
-// The strip under the drawing, which says where things stand.
+// The message, which gives a hint, a contradiction or the win, or else says how the call stands.
 import icons { Drawing, Icon }
 import ./advice { Advice }
 import ./checker
@@ -12,35 +12,35 @@ import ./setter { Shift }
 import ./sheet { Mark }
 import ./wording
 
-pub view Status() {
+pub view Message() {
   var room: Int? = none
 
-  // In one column the strip lies over the foot of the window, and grows upward with its message.
+  // In one column the message lies over the foot of the window, and grows upward.
   task keep_clear_of_the_pressed_cell {
     restart on game.sheet, game.selected, hints.advice, hints.is_explained
 
     if Window.matches_media("(max-width: 70rem)") { @room = grid.room_below_pressed_cell() }
   }
 
-  <div class="status-strip" role="status" tabindex="-1" style.--room={@room}>
+  <div role="status" tabindex="-1" style.--room={@room}>
     if hints.advice is some(advice) {
-      <Hint advice={advice}/>
+      <HintMessage advice={advice}/>
     } else if game.contradiction is some(found) {
-      <Alarm found={found}/>
+      <ContradictionMessage found={found}/>
     } else if game.is_solved {
-      <Solved/>
+      <WinMessage/>
     } else if game.connected_count == game.traces.size {
-      <LastCords/>
+      <LastCordsMessage/>
     } else {
-      <Progress/>
+      <CallMessage/>
     }
   </div>
 }
 
-view Progress() {
+view CallMessage() {
   is_connected = game.traced.is_connected()
 
-  <Message
+  <Card
     tone={if is_connected { :good } else { :plain }}
     icon={if is_connected { icons.bell_ring } else { icons.phone_call }}
     title={
@@ -59,11 +59,11 @@ view Progress() {
     >
       "Next call"
     </button>
-  </Message>
+  </Card>
 }
 
-view LastCords() {
-  <Message
+view LastCordsMessage() {
+  <Card
     tone={:good}
     icon={icons.bell_ring}
     title="Every call gets through."
@@ -71,7 +71,7 @@ view LastCords() {
   />
 }
 
-view Solved() {
+view WinMessage() {
   found =
     "You’ve found all eighteen cords, and no other wiring fits these {game.traces.size} calls."
   record = wording.solved_phrase(game.record)
@@ -81,7 +81,7 @@ view Solved() {
     "Solved {record}, but that couldn’t be saved on this device."
   }
 
-  <Message
+  <Card
     tone={:good}
     icon={icons.party_popper}
     title="The switchboard is mapped!"
@@ -93,15 +93,15 @@ view Solved() {
     if checker.next_unsolved_after(game.edition) is some(next) {
       <button class="primary" on.click={game.open(next)}>"Play No. {next.number}"</button>
     }
-  </Message>
+  </Card>
 }
 
-view Alarm(found: Contradiction) {
+view ContradictionMessage(found: Contradiction) {
   marks = Set.of(found.marks).map(it => it)
   sentence = wording.contradiction_sentence(found, game.sheet, game.puzzle.calls)
   verdict = if marks.size == 1 { "This mark must go:" } else { "One of these must go:" }
 
-  <Message
+  <Card
     tone={:bad}
     icon={icons.triangle_alert}
     title="Crossed wires!"
@@ -111,11 +111,11 @@ view Alarm(found: Contradiction) {
     if found.trouble is :call(index) and index != game.selected {
       <button on.click={game.select(index)}>"Trace call {index + 1}"</button>
     }
-  </Message>
+  </Card>
 }
 
-view Hint(advice: Advice) {
-  <Message
+view HintMessage(advice: Advice) {
+  <Card
     tone={:hint}
     icon={icons.lightbulb}
     title="Hint."
@@ -137,13 +137,13 @@ view Hint(advice: Advice) {
     <button class="ghost icon" aria-label="Close the hint" on.click={hints.close()}>
       <Icon name={icons.x}/>
     </button>
-  </Message>
+  </Card>
 }
 
 type Tone = plain | good | bad | hint
 
 // The children are the message's buttons.
-view Message(
+view Card(
   tone: Tone,
   icon: Drawing,
   title: Str,

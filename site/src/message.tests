@@ -5,7 +5,7 @@ import ./playing {
 
 with test_tabs
 
-test "the strip says how much of a call is missing" {
+test "the message says how much of a call is missing" {
   tab = open_tab("/")
   tab.click(css("#call-7"))
   expect message(tab)
@@ -40,7 +40,7 @@ test "Next call skips the calls that get through, and goes round to the top" {
   expect chosen_call(tab) == "4."
 }
 
-test "a contradiction names its call, and shows the cords in the strip, the grids and the drawing" {
+test "a contradiction names its call, and shows the cords in the message, the grids and the drawing" {
   tab = open_tab("/")
   click_cells(tab, ["red-6-4", "green-4-2", "blue-2-3"])
   expect message(tab)
