@@ -1,4 +1,5 @@
 // The Crossed Switchboard: deduce how three telephone panels are wired, from a notebook of calls.
+import browser
 import icons { Icon }
 import widgets/dialog
 import widgets/toasts
@@ -73,7 +74,7 @@ view Page() {
         // A cord that's in hand belongs to one call, so the drawing starts afresh for each.
         <div class="drawing">
           <Board key={(game.edition, game.selected)}/>
-          <nav aria-label="On this page">
+          <nav id="jumps" aria-label="On this page">
             <button class="ghost" on.click={go_to("grids")}>
               <Icon name={icons.grid_3x3}/>"Grids"
             </button>
@@ -82,7 +83,7 @@ view Page() {
             </button>
           </nav>
         </div>
-        <div class="message-place"><Message/></div>
+        <MessagePlace/>
         <div id="grids" class="grids" tabindex="-1">
           for panel in Panel.all { <Grid panel={panel}/> }
         </div>
@@ -95,4 +96,30 @@ view Page() {
     <toasts.ToastList/>
     <tooltips.Tooltips/>
   </div>
+}
+
+// In one column the message grows upward over the grids, so app.css is told how much room it has.
+view MessagePlace() {
+  var room: Int? = none
+
+  task measure_room {
+    restart on game.sheet, game.selected, hints.advice, hints.is_explained
+
+    if is_in_one_column() { @room = room_below_pressed_cell() }
+  }
+
+  <div class="message-place" style.--room={@room}><Message/></div>
+}
+
+// app.css chooses the layout, and shows the buttons for the calls and the grids only in this one.
+fn is_in_one_column() -> Bool {
+  jumps = document.get_element_by_id("jumps") else return false
+  window.get_computed_style(jumps).get_property_value("display") != "none"
+}
+
+// How many pixels of the window are below the cell that was last pressed, if that's in it.
+fn room_below_pressed_cell() -> Int? {
+  box = (try document.get_element_by_id(try grid.last_pressed_id())).get_bounding_client_rect()
+  room = Window.size().1 - (try box.bottom.ceil().to_int())
+  if room >= 0 { room } else { none }
 }

@@ -1,5 +1,4 @@
 // One panel's wiring grid, with a row for each input and a column for each output.
-import browser
 import icons { Icon }
 import ./game
 import ./hints
@@ -28,12 +27,7 @@ fn cell_id(cord: Cord) -> HtmlName { "cell-{cord.panel.name}-{cord.input}-{cord.
 
 var last_pressed: Cord? = none
 
-// How many pixels of the window are below the cell that was last pressed, if that's in it.
-pub fn room_below_pressed_cell() -> Int? {
-  box = (try document.get_element_by_id(cell_id(try @last_pressed))).get_bounding_client_rect()
-  room = Window.size().1 - (try box.bottom.ceil().to_int())
-  if room >= 0 { room } else { none }
-}
+pub fn last_pressed_id() -> HtmlName? { cell_id(try @last_pressed) }
 
 // The cell that's so many rows down and columns to the right, if that's in the grid.
 fn neighbor(cord: Cord, down: Int, right: Int) -> Cord? {

@@ -1,12 +1,11 @@
-/* There's room for three lines, so that the grids stay put as the message changes. */
+/* How the message looks. app.css sets its height and place, and --three-lines there is made to fit
+   the padding, border and type here. */
 .message {
   --tone: var(--brass);
   display: grid;
   grid-template: minmax(0, 1fr) / auto 1fr auto;
   gap: 0.75rem;
   align-items: center;
-  min-height: 4.5rem;
-  max-height: var(--longest-message);
   padding: 0.25rem 0.75rem;
   background: color-mix(in srgb, var(--tone) 9%, var(--bakelite));
   border: 1px solid color-mix(in srgb, var(--tone) 35%, #000);
@@ -32,13 +31,8 @@ strong { color: var(--tone) }
   border-radius: 4px;
 }
 
-/* --room is how many pixels of the window are below the cell that was pressed. */
-@media (max-width: 70rem) {
-  .message { max-height: min(var(--longest-message), var(--room, 9999) * 1px - var(--under-message) - 0.3rem) }
-}
-
 @media (max-width: 40rem) {
-  .message { grid-template-columns: 1fr auto; gap: 0.5rem; min-height: 4rem; padding-inline: 0.55rem }
+  .message { grid-template-columns: 1fr auto; gap: 0.5rem; padding-inline: 0.55rem }
   .message > :global(svg) { display: none }
   p, .mark { font-size: 0.82rem }
   .actions { flex-direction: column; gap: 0.2rem; align-items: end; max-height: 100% }

@@ -4,7 +4,6 @@ import ./advice { Advice }
 import ./checker
 import ./contradiction { Contradiction }
 import ./game
-import ./grid
 import ./hints
 import ./keys { ignore_held_enter }
 import ./saving
@@ -13,16 +12,7 @@ import ./sheet { Mark }
 import ./wording
 
 pub view Message() {
-  var room: Int? = none
-
-  // In one column the message lies over the foot of the window, and grows upward.
-  task keep_clear_of_the_pressed_cell {
-    restart on game.sheet, game.selected, hints.advice, hints.is_explained
-
-    if Window.matches_media("(max-width: 70rem)") { @room = grid.room_below_pressed_cell() }
-  }
-
-  <div role="status" tabindex="-1" style.--room={@room}>
+  <div role="status" tabindex="-1">
     if hints.advice is some(advice) {
       <HintMessage advice={advice}/>
     } else if game.contradiction is some(found) {
