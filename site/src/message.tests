@@ -5,6 +5,16 @@ import ./playing {
 
 with test_tabs
 
+test "the first call gets through as README.md shows" {
+  tab = open_tab("/?shift=day&notebook=1")
+  expect tab.name_of(css("#call-1")) == "Call 1. Line 6 went through red, and rang the florist."
+  tab.click(cell("red-6-4"))
+  expect message(tab)
+    == "Call 1 gets through. The florist picks up: “Roses? What have you done this time?”"
+  tab.click("Next call")
+  expect chosen_call(tab) == "2."
+}
+
 test "the message says how much of a call is missing" {
   tab = open_tab("/")
   tab.click(css("#call-7"))
