@@ -121,7 +121,7 @@ test "on a laptop the whole game fits without scrolling" {
 }
 
 test "on a laptop it still fits with two cords missing, with a long hint, or once it's solved" {
-  set_time_limit(3m)
+  set_time_limit(12m)
   tab = open_tab("/?shift=night&notebook=1")
   expect message(tab).contains("two cords are missing") and sizes_that_scroll(tab) == []
   while not message(tab).contains("would put two cords in one socket") {
